@@ -1,0 +1,17 @@
+# Notes
+
+## Open questions about the spec
+- **Is "a/" a key that "appears both as an entry and as a folder"?** Beside "a/b", the key "a" is an entry next to the folder "a/". The key "a/" is taken to be inside the folder "a/", as in S3, so it's an entry one level down, and no page has two rows with one name.
+- **May two items have the same key?** They may. They make one entry, which is visible if any of them is, since a marker couldn't resume between two rows with one name.
+- **What is a "separator symbol"?** It's taken to be one byte, of any value. Keys are bytes, and are sorted as bytes.
+
+## Rules that must always hold
+1. When I page through a list that hasn't changed, in either direction, I see each entry and each folder exactly once, in order.
+2. I never see a hidden item, or a folder that has nothing visible in it.
+3. A key that is also a folder's name shows up both as an entry and as a folder.
+4. A page is full unless it's the last one that way, and it offers another page exactly when there's more to see.
+5. A folder's count is the number of visible items beneath it, at any depth.
+6. Joining a chain of folders never takes me past anything that I could have seen.
+7. A huge folder doesn't slow down the listing that it's in: the items beneath it are leapt over, and not read.
+
+## Other rules
