@@ -1,0 +1,20 @@
+// Finds where a run of neighboring items ends, without reading all of it.
+//
+// Each search doubles its step until it has left the run, and then bisects the last step. So a run
+// of n items takes about 2 log n reads, however long the list is. A plain binary search would take
+// 20 reads of a million items to get past a single entry.
+
+// Returns the position just after the run that begins at `start`. In start..end, the items that
+// belong to the run have to come before those that don't.
+pub fn run_end<T: Any>(items: [T], start: Size, end: Size, belongs: fn(T) -> Bool) -> Size {
+  require start <= end <= items.size
+
+  var low = start, step = 1
+  while step <= end - low and belongs(items[low + step - 1]) {
+    low += step
+    step *= 2
+  }
+
+  high = min(low + step - 1, end)
+  low + items[low..high].partition_point(item => belongs(item))
+}
