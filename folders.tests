@@ -1,0 +1,53 @@
+const keys: List<Text> = ["a", "a.txt", "a/b", "a/c/d", "a/c/e", "a0", "b/c"]
+
+fn names(page: Page) -> List<Text> { page.rows.map(row => row.name.utf8_lossy()) }
+
+fn names_under(items: [any Item], prefix: Str) -> List<Text> {
+  names(list(items, Query { prefix, page_size: 100 }))
+}
+
+test "deeper keys are rolled up into one folder each" {
+  expect names_under(keys, "") == ["a", "a.txt", "a/", "a0", "b/"]
+  expect names_under(keys, "a/") == ["a/b", "a/c/"]
+  expect names_under(keys, "a/c/") == ["a/c/d", "a/c/e"]
+}
+
+test "a key that is also a folder's name is both an entry and a folder" {
+  rows = list(["a", "a.txt", "a/b"], Query { page_size: 3 }).rows
+  expect rows[0] == Row { kind: :entry, name: "a", position: 0 }
+  expect rows[2] == Row { kind: :folder, name: "a/", position: 2 }
+}
+
+test "a prefix may end in the middle of a part" {
+  expect names_under(keys, "a") == ["a", "a.txt", "a/", "a0"]
+  expect names_under(keys, "a/c") == ["a/c/"]
+}
+
+test "nothing is listed where there are no keys" {
+  expect names_under(keys, each("0", "a/a", "a/b/", "z")).is_empty()
+  expect names_under(List<Text>(), "").is_empty()
+}
+
+test "a key that ends with the separator is an entry inside its own folder" {
+  expect list(["a/"], Query { page_size: 1 }).rows[0].kind == :folder
+  expect list(["a/"], Query { prefix: "a/", page_size: 1 }).rows[0].kind == :entry
+}
+
+test "an empty part is a part like any other" {
+  items = ["", "/", "//a", "/a"]
+  expect names_under(items, "") == ["", "/"]
+  expect names_under(items, "/") == ["/", "//", "/a"]
+}
+
+test "items with the same key are one entry" {
+  expect names_under(["a", "a", "a", "b"], "") == ["a", "b"]
+}
+
+test "a folder takes one row of a page" {
+  expect names(list(keys, Query { page_size: 4 })) == ["a", "a.txt", "a/", "a0"]
+}
+
+test "the separator is the caller's choice" {
+  query = Query { separator: ':', page_size: 9 }
+  expect names(list(["a/b", "user:1", "user:2"], query)) == ["a/b", "user:"]
+}

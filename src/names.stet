@@ -1,0 +1,18 @@
+// Decides which row a key belongs to.
+
+import ../folders { Kind, Query }
+
+// Returns the kind and the name of a key's row. The key has to start with the query's prefix.
+pub fn row_of(key: [u8], query: Query) -> (Kind, [u8]) {
+  from key
+
+  at = key[query.prefix.size..].find(query.separator) else return (:entry, key)
+  (:folder, key[..query.prefix.size + at + 1])
+}
+
+pub fn is_in_row(key: [u8], kind: Kind, name: [u8]) -> Bool {
+  match kind {
+    :entry => key == name
+    :folder => key.starts_with(name)
+  }
+}
