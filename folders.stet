@@ -20,12 +20,18 @@ pub Str is Item {
 
 pub type PageSize = Int where it >= 1
 
+// Says which page to list. The bytes are a row's name, or any key, and stand for the whole row that
+// they fall in. That row is left out, and doesn't have to exist, so a marker still works after the
+// list has changed.
+pub type Marker = first | last | after(List<u8>) | before(List<u8>)
+
 pub data Query {
   // Only keys that start with this are listed. To list a folder, pass its name, separator included.
   prefix: [u8] = [],
   separator: u8 = '/',
   // The most rows on a page. A folder is one row, however much it holds.
   page_size: PageSize,
+  marker: Marker = :first,
 }
 
 pub type Kind = entry | folder
@@ -38,7 +44,13 @@ pub data Row {
   position: Size,
 }
 
-pub data Page { rows: List<Row> }
+pub data Page {
+  // These are in order of name, whichever way the caller is paging.
+  rows: List<Row>,
+  // The markers of the pages on either side. Each is none if there are no more rows that way.
+  previous: Marker?,
+  next: Marker?,
+}
 
 // Returns a page of the entries and folders that are directly under the query's prefix. The items
 // have to be sorted by the bytes of their keys.

@@ -51,3 +51,57 @@ test "the separator is the caller's choice" {
   query = Query { separator: ':', page_size: 9 }
   expect names(list(["a/b", "user:1", "user:2"], query)) == ["a/b", "user:"]
 }
+
+fn page_at(marker: Marker) -> Page { list(keys, Query { page_size: 2, marker }) }
+
+test "the next marker leads through every row, and then is none" {
+  var query = Query { page_size: 2 }, pages = List<List<Text>>()
+  loop {
+    page = list(keys, query)
+    pages.push(names(page))
+    query.marker = page.next else break
+  }
+
+  expect pages == [["a", "a.txt"], ["a/", "a0"], ["b/"]]
+}
+
+test "the previous marker leads back through every row, and then is none" {
+  var query = Query { page_size: 2, marker: :last }, pages = List<List<Text>>()
+  loop {
+    page = list(keys, query)
+    pages.push(names(page))
+    query.marker = page.previous else break
+  }
+
+  expect pages == [["a0", "b/"], ["a.txt", "a/"], ["a"]]
+}
+
+test "a last page that is exactly full offers no more" {
+  page = list(keys, Query { page_size: 5, marker: each(Marker.first, Marker.last) })
+  expect page.rows.size == 5 and page.previous is none and page.next is none
+}
+
+test "resuming after an entry doesn't skip the folder of the same name" {
+  expect names(list(["a", "a/b"], Query { page_size: 1, marker: :after("a".bytes) })) == ["a/"]
+}
+
+test "a marker inside a folder stands for the whole folder" {
+  marker = each("a/", "a/b", "a/c/", "a/zzz").bytes
+  expect names(page_at(:after(marker))) == ["a0", "b/"]
+  expect names(page_at(:before(marker))) == ["a", "a.txt"]
+}
+
+test "a marker's row doesn't have to exist any more" {
+  expect names(page_at(:after("a.gone".bytes))) == ["a.txt", "a/"]
+  expect names(page_at(:before("ab/".bytes))) == ["a/", "a0"]
+}
+
+test "a marker beyond the rows gives an empty page that leads back to them" {
+  expect page_at(:after("z".bytes)) == Page { rows: [], previous: :last, next: none }
+  expect page_at(:before([])) == Page { rows: [], previous: none, next: :first }
+}
+
+test "a marker from outside the prefix never brings in keys from outside it" {
+  marker = each(Marker.after([]), Marker.after("a".bytes), Marker.before("z/z".bytes))
+  expect names(list(keys, Query { prefix: "a/", page_size: 9, marker })) == ["a/b", "a/c/"]
+}

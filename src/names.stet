@@ -2,11 +2,13 @@
 
 import ../folders { Kind, Query }
 
-// Returns the kind and the name of a key's row. The key has to start with the query's prefix.
+// Returns the kind and the name of a key's row. A key from outside the prefix, as a marker may be,
+// stands for itself.
 pub fn row_of(key: [u8], query: Query) -> (Kind, [u8]) {
   from key
 
-  at = key[query.prefix.size..].find(query.separator) else return (:entry, key)
+  rest = key.strip_prefix(query.prefix) else return (:entry, key)
+  at = rest.find(query.separator) else return (:entry, key)
   (:folder, key[..query.prefix.size + at + 1])
 }
 

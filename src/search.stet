@@ -18,3 +18,18 @@ pub fn run_end<T: Any>(items: [T], start: Size, end: Size, belongs: fn(T) -> Boo
   high = min(low + step - 1, end)
   low + items[low..high].partition_point(item => belongs(item))
 }
+
+// Returns the first position of the run that stops just before `end`. In start..end, the items that
+// belong to the run have to come after those that don't.
+pub fn run_start<T: Any>(items: [T], start: Size, end: Size, belongs: fn(T) -> Bool) -> Size {
+  require start <= end <= items.size
+
+  var high = end, step = 1
+  while step <= high - start and belongs(items[high - step]) {
+    high -= step
+    step *= 2
+  }
+
+  low = max(high - step + 1, start)
+  low + items[low..high].partition_point(item => not belongs(item))
+}

@@ -1,9 +1,10 @@
-test "a run's end is found, wherever it is" {
+test "a run's ends are found, wherever they are" {
   items = List.filled_by(40, i => i)
   for end in 0..=items.size {
     for start in 0..=end {
       for boundary in start..=end {
         expect run_end(items, start, end, item => item < boundary) == boundary
+        expect run_start(items, start, end, item => item >= boundary) == boundary
       }
     }
   }
@@ -19,4 +20,12 @@ test "the reads depend on the run's length, and not on the list's" {
   })
 
   expect end == length and reads <= most_reads
+
+  reads = 0
+  start = run_start(items, 0, items.size, item => {
+    reads += 1
+    item >= items.size - length
+  })
+
+  expect start == items.size - length and reads <= most_reads
 }
