@@ -1,0 +1,107 @@
+// Compares the package with the plain version, on generated stores and on every small one.
+
+import folders { Marker, Query }
+import ./plain { Line, Object }
+
+// With few symbols, keys often share parts. Any of them may be the separator, so it's tried at both
+// ends of the byte range, and with symbols that sort just before and after it.
+table Symbol | byte: u8 {
+  slash      | '/'
+  dot        | '.'
+  digit      | '0'
+  lowest     | 0
+  highest    | 255
+}
+
+type Word = List<Symbol> where it.size <= 5
+type Place = first | last | after(Word) | before(Word)
+
+data Draft { key: Word }
+data Request { prefix: Word, separator: Symbol, page_size: u8 }
+
+fn bytes(word: [Symbol]) -> List<u8> { word.map(symbol => symbol.byte) }
+
+fn store_of(drafts: [Draft]) -> List<Object> {
+  drafts.map(draft => Object { key: bytes(draft.key) }).sorted_by(object => object.key[..])
+}
+
+fn query_of(prefix: [u8], request: Request) -> Query {
+  from prefix
+
+  Query { prefix, separator: request.separator.byte, page_size: Int(request.page_size) % 4 + 1 }
+}
+
+fn expect_plain_page(store: [Object], query: Query) {
+  expect plain.listing_of(folders.list(store, query)) == plain.listing(store, query)
+}
+
+fn expect_each_row_once(store: [Object], query: Query) {
+  var forward = List<Line>(), cursor = Query { ..query, marker: :first }
+  loop {
+    page = folders.list(store, cursor)
+    forward.append(plain.lines_of(page.rows))
+    cursor.marker = page.next else break
+  }
+
+  var backward = List<Line>()
+  cursor.marker = :last
+  loop {
+    page = folders.list(store, cursor)
+    backward = plain.lines_of(page.rows) + backward
+    cursor.marker = page.previous else break
+  }
+
+  expected = plain.all_lines(store, query)
+  expect forward == expected and backward == expected
+}
+
+test "any page is the plain version's" (drafts: List<Draft>, request: Request, place: Place) {
+  store = store_of(drafts)
+  marker: Marker = match place {
+    :first => :first
+    :last => :last
+    :after(word) => :after(bytes(word))
+    :before(word) => :before(bytes(word))
+  }
+
+  // A long prefix seldom matches anything, so its shorter starts are tried too.
+  prefix = bytes(request.prefix)
+  for size in 0..=prefix.size {
+    expect_plain_page(store, Query { ..query_of(prefix[..size], request), marker })
+  }
+}
+
+test "paging either way yields each row once" (drafts: List<Draft>, request: Request) {
+  store = store_of(drafts)
+  prefix = bytes(request.prefix)
+  for size in 0..=prefix.size {
+    expect_each_row_once(store, query_of(prefix[..size], request))
+  }
+}
+
+const awkward_keys: List<Text> = ["a", "a.", "a/", "a/b", "a/b/c", "a/b/d/e", "a0/b"]
+
+// Each digit of the number says whether the store has one of the awkward keys.
+fn small_store(number: Int) -> List<Object> {
+  var store = List<Object>(), digits = number
+  for key in awkward_keys {
+    if digits % 2 == 1 { store.push(Object { key: key.bytes }) }
+    digits /= 2
+  }
+
+  store
+}
+
+test "every small store is listed as the plain version lists it" {
+  for number in 0..2.pow(awkward_keys.size) {
+    store = small_store(number)
+    for prefix in ["", "a/"] {
+      query = Query { prefix, page_size: 2 }
+      expect_each_row_once(store, query)
+      for key in awkward_keys {
+        expect_plain_page(store, Query { ..query, marker: :after(key.bytes) })
+        expect_plain_page(store, Query { ..query, marker: :before(key.bytes) })
+      }
+    }
+  }
+}

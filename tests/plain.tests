@@ -1,0 +1,72 @@
+// A slow, plain version of the listing, written from the spec's words. It reads every item, takes
+// keys apart at their separators, and uses only the package's types.
+
+import folders { Item, Kind, Marker, Page, Query, Row }
+
+pub data Object { key: List<u8> }
+
+pub Object is Item {
+  fn key(self) -> [u8] { @key }
+}
+
+// A row that owns its name, so that it can be built up and kept.
+pub data Line { kind: Kind, name: List<u8>, position: Size }
+
+pub data Listing { lines: List<Line>, previous: Marker?, next: Marker? }
+
+pub fn lines_of(rows: [Row]) -> List<Line> {
+  rows.map(row => Line { kind: row.kind, name: row.name, position: row.position })
+}
+
+pub fn listing_of(page: Page) -> Listing {
+  Listing { lines: lines_of(page.rows), previous: page.previous, next: page.next }
+}
+
+fn kind_and_name(key: [u8], prefix: [u8], separator: u8) -> (Kind, List<u8>) {
+  if not key.starts_with(prefix) { return (:entry, key) }
+  parts = key[prefix.size..].split(separator).list()
+  if parts.size == 1 { (:entry, key) } else { (:folder, concat([prefix, parts[0], [separator]])) }
+}
+
+// All the rows under the query's prefix, with no paging.
+pub fn all_lines(objects: [Object], query: Query) -> List<Line> {
+  var lines = List<Line>()
+  for position, object in objects {
+    if not object.key.starts_with(query.prefix) { continue }
+    (kind, name) = kind_and_name(object.key, query.prefix, query.separator)
+    if lines.any(line => line.kind == kind and line.name == name) { continue }
+    lines.push(Line { kind, name, position })
+  }
+
+  lines.sorted_by(line => line.name[..])
+}
+
+pub fn listing(objects: [Object], query: Query) -> Listing {
+  all = all_lines(objects, query)
+  cut = match query.marker {
+    :first => 0
+    :last => all.size
+    :after(marker) => all.count(line => row_name(line.name, query) <= row_name(marker, query))
+    :before(marker) => all.count(line => row_name(line.name, query) < row_name(marker, query))
+  }
+
+  (start, end) = match query.marker {
+    :first | :after(_) => (cut, cut + min(query.page_size, all.size - cut))
+    :last | :before(_) => (cut - min(query.page_size, cut), cut)
+  }
+
+  var previous: Marker? = none, next: Marker? = none
+  if start > 0 {
+    previous = if start < end { :before(all[start].name) } else { :last }
+  }
+
+  if end < all.size {
+    next = if start < end { :after(all[end - 1].name) } else { :first }
+  }
+
+  Listing { lines: all[start..end], previous, next }
+}
+
+fn row_name(key: [u8], query: Query) -> List<u8> {
+  kind_and_name(key, query.prefix, query.separator).1
+}
