@@ -6,9 +6,13 @@
 pub module
 
 import ./src/level { Level }
+import ./src/view { View }
 
 // What the package needs to know about one of the caller's items.
-pub trait Item { key(self) -> [u8] uses nothing }
+pub trait Item {
+  key(self) -> [u8] uses nothing
+  is_deleted(self) -> Bool uses nothing { false }
+}
 
 pub Text is Item {
   fn key(self) -> [u8] { @bytes }
@@ -32,6 +36,8 @@ pub data Query {
   // The most rows on a page. A folder is one row, however much it holds.
   page_size: PageSize,
   marker: Marker = :first,
+  // If this is true, the listing is as if the deleted items weren't in the list.
+  hide_deleted: Bool = true,
 }
 
 pub type Kind = entry | folder
@@ -40,7 +46,7 @@ pub data Row {
   kind: Kind,
   // An entry's whole key, or the start that a folder's keys share, which ends with the separator.
   name: [u8],
-  // Where the entry is in the list of items. For a folder, it's the first item beneath it.
+  // Where the entry is in the list of items. For a folder, it's the first visible item beneath it.
   position: Size,
 }
 
@@ -57,5 +63,6 @@ pub data Page {
 pub fn list<T: Item>(items: [T], query: Query) -> Page {
   from items
 
-  Level.new(items, query.prefix).page(query)
+  view = View { items, hides_deleted: query.hide_deleted }
+  Level.new(view, query.prefix).page(query)
 }

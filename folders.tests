@@ -105,3 +105,47 @@ test "a marker from outside the prefix never brings in keys from outside it" {
   marker = each(Marker.after([]), Marker.after("a".bytes), Marker.before("z/z".bytes))
   expect names(list(keys, Query { prefix: "a/", page_size: 9, marker })) == ["a/b", "a/c/"]
 }
+
+data File { path: Text, deleted: Bool }
+
+File is Item {
+  fn key(self) -> [u8] { @path.bytes }
+  fn is_deleted(self) -> Bool { @deleted }
+}
+
+// A path that starts with "-" makes a deleted file.
+fn files(paths: [Str]) -> List<File> {
+  paths.map(path => File { path: path.trim_prefix("-"), deleted: path.starts_with("-") })
+}
+
+test "deleted items are hidden, and so is a folder that holds nothing else" {
+  items = files(["-a", "-b/1", "-b/2/x", "-c/1", "c/2/x", "-c/3", "d"])
+  expect names_under(items, "") == ["c/", "d"]
+  expect names_under(items, "b/").is_empty()
+  expect names_under(items, "c/") == ["c/2/"]
+}
+
+test "deleted items are listed if the query asks" {
+  query = Query { page_size: 9, hide_deleted: false }
+  expect names(list(files(["-a", "-b/1", "c"]), query)) == ["a", "b/", "c"]
+}
+
+test "no page is offered that would hold only deleted items" {
+  items = files(["-a", "-b/1", "c", "-d/1", "-e"])
+  page = list(items, Query { page_size: 1, marker: each(Marker.first, Marker.last) })
+  expect names(page) == ["c"] and page.previous is none and page.next is none
+}
+
+test "a row's position is that of its first visible item" {
+  items = files(["-a", "a", "a", "-b/1", "b/2", "b/3"])
+  page = list(items, Query { page_size: 2, marker: each(Marker.first, Marker.last) })
+  expect page.rows.map(row => row.position) == [1, 4]
+}
+
+test "a marker resumes in the right place after the list has changed" {
+  var items = files(["a", "b/1", "c"])
+  marker = try list(items, Query { page_size: 2 }).next
+  items[1].deleted = true
+  items.insert(0, File { path: "0", deleted: false })
+  expect names(list(items, Query { page_size: 2, marker })) == ["c"]
+}

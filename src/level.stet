@@ -3,20 +3,22 @@
 // In a sorted list, the keys that start with the same bytes are next to each other. So the level is
 // one run of the items, and each of its rows is a run inside that.
 
-import ../folders { Item, Marker, Page, Query, Row }
+import ../folders { Item, Kind, Marker, Page, Query, Row }
 import ./names
 import ./search
+import ./view { View }
 
 // The items in start..end are those whose keys start with the query's prefix.
 // The query isn't kept here, or a page would borrow it, and callers couldn't edit it for the next.
-pub type Level<T: Item> { items: [T], start: Size, end: Size }
+pub type Level<T: Item> { view: View<T>, start: Size, end: Size }
 
-pub fn Level.new(items: [T], prefix: [u8]) -> Level<T> {
-  from items
+pub fn Level.new(view: View<T>, prefix: [u8]) -> Level<T> {
+  from view
 
+  items = view.items
   start = items.partition_point(item => item.key() < prefix)
   end = search.run_end(items, start, items.size, item => item.key().starts_with(prefix))
-  Level { items, start, end }
+  Level { view, start, end }
 }
 
 // The items in start..end, and the rows that they make.
@@ -32,8 +34,8 @@ pub fn Level.page(self, query: Query) -> Page {
     :before(marker) => @walk_backward(@locate(marker, query).0, query)
   }
 
-  previous = if @start < start { marker_before(rows) } else { none }
-  next = if end < @end { marker_after(rows) } else { none }
+  previous = @view.last_visible(@start, start).map(_ => marker_before(rows))
+  next = @view.first_visible(end, @end).map(_ => marker_after(rows))
   Page { rows, previous, next }
 }
 
@@ -49,18 +51,19 @@ fn marker_after(rows: [Row]) -> Marker {
 // Returns where the marker's row starts and ends, or where it would be if it has no items.
 fn Level.locate(self, marker: [u8], query: Query) -> (Size, Size) {
   (kind, name) = names.row_of(marker, query)
-  start = @start + @items[@start..@end].partition_point(item => item.key() < name)
-  (start, search.run_end(@items, start, @end, item => names.is_in_row(item.key(), kind, name)))
+  start = @start + @view.items[@start..@end].partition_point(item => item.key() < name)
+  (start, @row_end(start, kind, name))
 }
 
+// Both walks begin each row at a visible item, so a folder that has none never becomes a row.
 fn Level.walk_forward(self, start: Size, query: Query) -> Stretch {
   from self
 
   var rows = List<Row>(), end = start
-  while rows.size < query.page_size and end < @end {
-    first = end
-    (kind, name) = names.row_of(@items[first].key(), query)
-    end = search.run_end(@items, first + 1, @end, item => names.is_in_row(item.key(), kind, name))
+  while rows.size < query.page_size {
+    first = @view.first_visible(end, @end) else break
+    (kind, name) = names.row_of(@view.items[first].key(), query)
+    end = @row_end(first + 1, kind, name)
     rows.push(Row { kind, name, position: first })
   }
 
@@ -71,13 +74,24 @@ fn Level.walk_backward(self, end: Size, query: Query) -> Stretch {
   from self
 
   var rows = List<Row>(), start = end
-  while rows.size < query.page_size and @start < start {
-    last = start - 1
-    (kind, name) = names.row_of(@items[last].key(), query)
-    start = search.run_start(@items, @start, last, item => names.is_in_row(item.key(), kind, name))
-    rows.push(Row { kind, name, position: start })
+  while rows.size < query.page_size {
+    last = @view.last_visible(@start, start) else break
+    (kind, name) = names.row_of(@view.items[last].key(), query)
+    start = @row_start(last, kind, name)
+    first = @view.first_visible(start, last) else last
+    rows.push(Row { kind, name, position: first })
   }
 
   rows.reverse()
   Stretch { start, end, rows }
+}
+
+// Leaps forward over what's left of a row.
+fn Level.row_end(self, at: Size, kind: Kind, name: [u8]) -> Size {
+  search.run_end(@view.items, at, @end, item => names.is_in_row(item.key(), kind, name))
+}
+
+// Leaps backward over what's left of a row.
+fn Level.row_start(self, at: Size, kind: Kind, name: [u8]) -> Size {
+  search.run_start(@view.items, @start, at, item => names.is_in_row(item.key(), kind, name))
 }

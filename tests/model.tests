@@ -16,19 +16,25 @@ table Symbol | byte: u8 {
 type Word = List<Symbol> where it.size <= 5
 type Place = first | last | after(Word) | before(Word)
 
-data Draft { key: Word }
-data Request { prefix: Word, separator: Symbol, page_size: u8 }
+data Draft { key: Word, deleted: Bool }
+data Request { prefix: Word, separator: Symbol, page_size: u8, hide_deleted: Bool }
 
 fn bytes(word: [Symbol]) -> List<u8> { word.map(symbol => symbol.byte) }
 
 fn store_of(drafts: [Draft]) -> List<Object> {
-  drafts.map(draft => Object { key: bytes(draft.key) }).sorted_by(object => object.key[..])
+  objects = drafts.map(draft => Object { key: bytes(draft.key), deleted: draft.deleted })
+  objects.sorted_by(object => object.key[..])
 }
 
 fn query_of(prefix: [u8], request: Request) -> Query {
   from prefix
 
-  Query { prefix, separator: request.separator.byte, page_size: Int(request.page_size) % 4 + 1 }
+  Query {
+    prefix,
+    separator: request.separator.byte,
+    page_size: Int(request.page_size) % 4 + 1,
+    hide_deleted: request.hide_deleted,
+  }
 }
 
 fn expect_plain_page(store: [Object], query: Query) {
@@ -81,19 +87,23 @@ test "paging either way yields each row once" (drafts: List<Draft>, request: Req
 
 const awkward_keys: List<Text> = ["a", "a.", "a/", "a/b", "a/b/c", "a/b/d/e", "a0/b"]
 
-// Each digit of the number says whether the store has one of the awkward keys.
+// Each digit of the number in base 3 says whether one of the awkward keys is absent, live or
+// deleted.
 fn small_store(number: Int) -> List<Object> {
   var store = List<Object>(), digits = number
   for key in awkward_keys {
-    if digits % 2 == 1 { store.push(Object { key: key.bytes }) }
-    digits /= 2
+    if digits % 3 != 0 {
+      store.push(Object { key: key.bytes, deleted: digits % 3 == 2 })
+    }
+
+    digits /= 3
   }
 
   store
 }
 
 test "every small store is listed as the plain version lists it" {
-  for number in 0..2.pow(awkward_keys.size) {
+  for number in 0..3.pow(awkward_keys.size) {
     store = small_store(number)
     for prefix in ["", "a/"] {
       query = Query { prefix, page_size: 2 }

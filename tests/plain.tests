@@ -3,10 +3,11 @@
 
 import folders { Item, Kind, Marker, Page, Query, Row }
 
-pub data Object { key: List<u8> }
+pub data Object { key: List<u8>, deleted: Bool }
 
 pub Object is Item {
   fn key(self) -> [u8] { @key }
+  fn is_deleted(self) -> Bool { @deleted }
 }
 
 // A row that owns its name, so that it can be built up and kept.
@@ -32,6 +33,7 @@ fn kind_and_name(key: [u8], prefix: [u8], separator: u8) -> (Kind, List<u8>) {
 pub fn all_lines(objects: [Object], query: Query) -> List<Line> {
   var lines = List<Line>()
   for position, object in objects {
+    if query.hide_deleted and object.deleted { continue }
     if not object.key.starts_with(query.prefix) { continue }
     (kind, name) = kind_and_name(object.key, query.prefix, query.separator)
     if lines.any(line => line.kind == kind and line.name == name) { continue }
