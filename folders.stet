@@ -38,6 +38,7 @@ pub data Query {
   marker: Marker = :first,
   // If this is true, the listing is as if the deleted items weren't in the list.
   hide_deleted: Bool = true,
+  count_descendants: Bool = false,
 }
 
 pub type Kind = entry | folder
@@ -48,6 +49,9 @@ pub data Row {
   name: [u8],
   // Where the entry is in the list of items. For a folder, it's the first visible item beneath it.
   position: Size,
+  // The number of visible items beneath a folder, at any depth. It's none for an entry, and if the
+  // query didn't ask for it.
+  descendants: Size? = none,
 }
 
 pub data Page {

@@ -149,3 +149,15 @@ test "a marker resumes in the right place after the list has changed" {
   items.insert(0, File { path: "0", deleted: false })
   expect names(list(items, Query { page_size: 2, marker })) == ["c"]
 }
+
+fn counts(items: [File], query: Query) -> List<Size?> {
+  list(items, query).rows.map(row => row.descendants)
+}
+
+test "a folder counts the visible items at any depth, but not the entry of the same name" {
+  items = files(["a", "-a/0", "a/1", "-a/2", "a/3/x", "a/3/y/z", "-a/4", "b/"])
+  query = Query { page_size: 9, count_descendants: true, marker: each(Marker.first, Marker.last) }
+  expect counts(items, query) == [none, 3, 1]
+  expect counts(items, Query { ..query, hide_deleted: false }) == [none, 6, 1]
+  expect counts(items, Query { ..query, count_descendants: false }) == [none, none, none]
+}

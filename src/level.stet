@@ -64,7 +64,7 @@ fn Level.walk_forward(self, start: Size, query: Query) -> Stretch {
     first = @view.first_visible(end, @end) else break
     (kind, name) = names.row_of(@view.items[first].key(), query)
     end = @row_end(first + 1, kind, name)
-    rows.push(Row { kind, name, position: first })
+    rows.push(@row(kind, name, first, end, query))
   }
 
   Stretch { start, end, rows }
@@ -79,11 +79,20 @@ fn Level.walk_backward(self, end: Size, query: Query) -> Stretch {
     (kind, name) = names.row_of(@view.items[last].key(), query)
     start = @row_start(last, kind, name)
     first = @view.first_visible(start, last) else last
-    rows.push(Row { kind, name, position: first })
+    rows.push(@row(kind, name, first, last + 1, query))
   }
 
   rows.reverse()
   Stretch { start, end, rows }
+}
+
+// Makes the row whose visible items are in first..end. The one at `first` is visible.
+fn Level.row(self, kind: Kind, name: [u8], first: Size, end: Size, query: Query) -> Row {
+  from self, name
+
+  if kind is :entry { return Row { kind, name, position: first } }
+  descendants = if query.count_descendants { @view.count_visible(first, end) } else { none }
+  Row { kind, name, position: first, descendants }
 }
 
 // Leaps forward over what's left of a row.

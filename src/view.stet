@@ -18,4 +18,10 @@ pub fn View.last_visible(self, start: Size, end: Size) -> Size? {
   start + try @items[start..end].find_last_where(item => @shows(item))
 }
 
+pub fn View.count_visible(self, start: Size, end: Size) -> Size {
+  require start <= end <= @items.size
+
+  if @hides_deleted { @items[start..end].count(item => not item.is_deleted()) } else { end - start }
+}
+
 fn View.shows(self, item: T) -> Bool { not (@hides_deleted and item.is_deleted()) }

@@ -17,7 +17,14 @@ type Word = List<Symbol> where it.size <= 5
 type Place = first | last | after(Word) | before(Word)
 
 data Draft { key: Word, deleted: Bool }
-data Request { prefix: Word, separator: Symbol, page_size: u8, hide_deleted: Bool }
+
+data Request {
+  prefix: Word,
+  separator: Symbol,
+  page_size: u8,
+  hide_deleted: Bool,
+  count_descendants: Bool,
+}
 
 fn bytes(word: [Symbol]) -> List<u8> { word.map(symbol => symbol.byte) }
 
@@ -34,6 +41,7 @@ fn query_of(prefix: [u8], request: Request) -> Query {
     separator: request.separator.byte,
     page_size: Int(request.page_size) % 4 + 1,
     hide_deleted: request.hide_deleted,
+    count_descendants: request.count_descendants,
   }
 }
 
@@ -106,7 +114,7 @@ test "every small store is listed as the plain version lists it" {
   for number in 0..3.pow(awkward_keys.size) {
     store = small_store(number)
     for prefix in ["", "a/"] {
-      query = Query { prefix, page_size: 2 }
+      query = Query { prefix, page_size: 2, count_descendants: true }
       expect_each_row_once(store, query)
       for key in awkward_keys {
         expect_plain_page(store, Query { ..query, marker: :after(key.bytes) })

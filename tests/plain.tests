@@ -11,12 +11,17 @@ pub Object is Item {
 }
 
 // A row that owns its name, so that it can be built up and kept.
-pub data Line { kind: Kind, name: List<u8>, position: Size }
+pub data Line { kind: Kind, name: List<u8>, position: Size, descendants: Size? }
 
 pub data Listing { lines: List<Line>, previous: Marker?, next: Marker? }
 
 pub fn lines_of(rows: [Row]) -> List<Line> {
-  rows.map(row => Line { kind: row.kind, name: row.name, position: row.position })
+  rows.map(row => Line {
+    kind: row.kind,
+    name: row.name,
+    position: row.position,
+    descendants: row.descendants,
+  })
 }
 
 pub fn listing_of(page: Page) -> Listing {
@@ -29,15 +34,23 @@ fn kind_and_name(key: [u8], prefix: [u8], separator: u8) -> (Kind, List<u8>) {
   if parts.size == 1 { (:entry, key) } else { (:folder, concat([prefix, parts[0], [separator]])) }
 }
 
+fn is_visible_under(object: Object, prefix: [u8], query: Query) -> Bool {
+  object.key.starts_with(prefix) and not (query.hide_deleted and object.deleted)
+}
+
 // All the rows under the query's prefix, with no paging.
 pub fn all_lines(objects: [Object], query: Query) -> List<Line> {
   var lines = List<Line>()
   for position, object in objects {
-    if query.hide_deleted and object.deleted { continue }
-    if not object.key.starts_with(query.prefix) { continue }
+    if not is_visible_under(object, query.prefix, query) { continue }
     (kind, name) = kind_and_name(object.key, query.prefix, query.separator)
     if lines.any(line => line.kind == kind and line.name == name) { continue }
-    lines.push(Line { kind, name, position })
+    var line = Line { kind, name, position, descendants: none }
+    if kind is :folder and query.count_descendants {
+      line.descendants = objects.count(other => is_visible_under(other, name, query))
+    }
+
+    lines.push(line)
   }
 
   lines.sorted_by(line => line.name[..])
