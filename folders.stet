@@ -39,6 +39,9 @@ pub data Query {
   // If this is true, the listing is as if the deleted items weren't in the list.
   hide_deleted: Bool = true,
   count_descendants: Bool = false,
+  // If this is true, a folder whose only row would be another folder is listed as that one, so "a/"
+  // may become "a/b/c/".
+  join_chains: Bool = false,
 }
 
 pub type Kind = entry | folder

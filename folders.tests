@@ -161,3 +161,28 @@ test "a folder counts the visible items at any depth, but not the entry of the s
   expect counts(items, Query { ..query, hide_deleted: false }) == [none, 6, 1]
   expect counts(items, Query { ..query, count_descendants: false }) == [none, none, none]
 }
+
+fn joined(paths: [Str]) -> List<Text> {
+  names(list(files(paths), Query { page_size: 9, join_chains: true }))
+}
+
+test "a chain of single-child folders is one row" {
+  expect joined(["a/b/c/1", "a/b/c/2", "d/e/only"]) == ["a/b/c/", "d/e/"]
+}
+
+test "a chain stops at a folder that has anything else to show" {
+  expect joined(["a/b/cat/1", "a/b/cow/2"]) == ["a/b/"]
+  expect joined(["a/b", "a/b/c"]) == ["a/"]
+  expect joined(["a/", "a/b/c"]) == ["a/"]
+}
+
+test "hidden items don't stop a chain" {
+  expect joined(["-a/0", "a/b/c/1", "-a/b/d/2", "-a/z"]) == ["a/b/c/"]
+}
+
+test "a joined name resumes either way, even if the chain has since changed" {
+  items = ["0", "a/a", "a/b/c/1", "a/z", "z"]
+  query = Query { page_size: 9, join_chains: true }
+  expect names(list(items, Query { ..query, marker: :after("a/b/c/".bytes) })) == ["z"]
+  expect names(list(items, Query { ..query, marker: :before("a/b/c/".bytes) })) == ["0"]
+}

@@ -92,7 +92,12 @@ fn Level.row(self, kind: Kind, name: [u8], first: Size, end: Size, query: Query)
 
   if kind is :entry { return Row { kind, name, position: first } }
   descendants = if query.count_descendants { @view.count_visible(first, end) } else { none }
-  Row { kind, name, position: first, descendants }
+  if not query.join_chains { return Row { kind, name, position: first, descendants } }
+
+  last = @view.last_visible(first + 1, end) else first
+  joined =
+    names.deepest_folder(name, @view.items[first].key(), @view.items[last].key(), query.separator)
+  Row { kind, name: joined, position: first, descendants }
 }
 
 // Leaps forward over what's left of a row.

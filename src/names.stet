@@ -18,3 +18,13 @@ pub fn is_in_row(key: [u8], kind: Kind, name: [u8]) -> Bool {
     :folder => key.starts_with(name)
   }
 }
+
+// Returns the name of the deepest folder that holds two keys from `folder`. The keys that sort
+// between them are in it too.
+pub fn deepest_folder(folder: [u8], first: [u8], last: [u8], separator: u8) -> [u8] {
+  from folder, first
+
+  shared_start = first.common_prefix(last)
+  at = shared_start.find_last(separator) else return folder
+  shared_start[..at + 1]
+}

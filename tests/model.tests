@@ -24,6 +24,7 @@ data Request {
   page_size: u8,
   hide_deleted: Bool,
   count_descendants: Bool,
+  join_chains: Bool,
 }
 
 fn bytes(word: [Symbol]) -> List<u8> { word.map(symbol => symbol.byte) }
@@ -42,6 +43,7 @@ fn query_of(prefix: [u8], request: Request) -> Query {
     page_size: Int(request.page_size) % 4 + 1,
     hide_deleted: request.hide_deleted,
     count_descendants: request.count_descendants,
+    join_chains: request.join_chains,
   }
 }
 
@@ -111,10 +113,11 @@ fn small_store(number: Int) -> List<Object> {
 }
 
 test "every small store is listed as the plain version lists it" {
+  join_chains = each(false, true)
   for number in 0..3.pow(awkward_keys.size) {
     store = small_store(number)
     for prefix in ["", "a/"] {
-      query = Query { prefix, page_size: 2, count_descendants: true }
+      query = Query { prefix, page_size: 2, count_descendants: true, join_chains }
       expect_each_row_once(store, query)
       for key in awkward_keys {
         expect_plain_page(store, Query { ..query, marker: :after(key.bytes) })

@@ -40,6 +40,19 @@ fn is_visible_under(object: Object, prefix: [u8], query: Query) -> Bool {
 
 // All the rows under the query's prefix, with no paging.
 pub fn all_lines(objects: [Object], query: Query) -> List<Line> {
+  var lines = unjoined_lines(objects, query)
+  for edit line in lines {
+    while query.join_chains and line.kind is :folder {
+      inside = unjoined_lines(objects, Query { ..query, prefix: line.name })
+      if inside.size != 1 or inside[0].kind is :entry { break }
+      line = inside[0]
+    }
+  }
+
+  lines
+}
+
+fn unjoined_lines(objects: [Object], query: Query) -> List<Line> {
   var lines = List<Line>()
   for position, object in objects {
     if not is_visible_under(object, query.prefix, query) { continue }
