@@ -66,10 +66,28 @@ pub data Page {
 }
 
 // Returns a page of the entries and folders that are directly under the query's prefix. The items
-// have to be sorted by the bytes of their keys.
+// have to be sorted by the bytes of their keys. Testing that would mean reading them all, so it's
+// left to `check_order`, and rows may be missed or repeated if they aren't.
 pub fn list<T: Item>(items: [T], query: Query) -> Page {
   from items
 
   view = View { items, hides_deleted: query.hide_deleted }
   Level.new(view, query.prefix).page(query)
+}
+
+// The item at this position has a key that sorts before the previous item's.
+pub data OutOfOrder { position: Size }
+
+OutOfOrder is Shown {
+  fn text(self) -> Text {
+    "the key of item {@position} sorts before the one that it follows"
+  }
+}
+
+// Fails at the first key that's out of order. Sorting part by part isn't the same as sorting by
+// bytes, which puts "a.txt" before "a/b".
+pub fn check_order<T: Item>(items: [T]) fails OutOfOrder {
+  for position in 1..items.size {
+    if items[position].key() < items[position - 1].key() { fail OutOfOrder { position } }
+  }
 }

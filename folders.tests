@@ -186,3 +186,10 @@ test "a joined name resumes either way, even if the chain has since changed" {
   expect names(list(items, Query { ..query, marker: :after("a/b/c/".bytes) })) == ["z"]
   expect names(list(items, Query { ..query, marker: :before("a/b/c/".bytes) })) == ["0"]
 }
+
+test "the first key that's out of byte order is reported" {
+  expect check_order(["a", "a/b", "a.txt", "0"]) fails OutOfOrder { position: 2 }
+  check_order(keys)
+  check_order(["a", "a", "z", "é"])
+  check_order(List<Text>())
+}

@@ -29,9 +29,21 @@ data Request {
 
 fn bytes(word: [Symbol]) -> List<u8> { word.map(symbol => symbol.byte) }
 
+fn objects_of(drafts: [Draft]) -> List<Object> {
+  drafts.map(draft => Object { key: bytes(draft.key), deleted: draft.deleted })
+}
+
 fn store_of(drafts: [Draft]) -> List<Object> {
-  objects = drafts.map(draft => Object { key: bytes(draft.key), deleted: draft.deleted })
-  objects.sorted_by(object => object.key[..])
+  objects_of(drafts).sorted_by(object => object.key[..])
+}
+
+fn marker_of(place: Place) -> Marker {
+  match place {
+    :first => :first
+    :last => :last
+    :after(word) => :after(bytes(word))
+    :before(word) => :before(bytes(word))
+  }
 }
 
 fn query_of(prefix: [u8], request: Request) -> Query {
@@ -73,12 +85,7 @@ fn expect_each_row_once(store: [Object], query: Query) {
 
 test "any page is the plain version's" (drafts: List<Draft>, request: Request, place: Place) {
   store = store_of(drafts)
-  marker: Marker = match place {
-    :first => :first
-    :last => :last
-    :after(word) => :after(bytes(word))
-    :before(word) => :before(bytes(word))
-  }
+  marker = marker_of(place)
 
   // A long prefix seldom matches anything, so its shorter starts are tried too.
   prefix = bytes(request.prefix)
@@ -92,6 +99,19 @@ test "paging either way yields each row once" (drafts: List<Draft>, request: Req
   prefix = bytes(request.prefix)
   for size in 0..=prefix.size {
     expect_each_row_once(store, query_of(prefix[..size], request))
+  }
+}
+
+// Nothing is promised about the rows, but a caller's mistake shouldn't bring its server down.
+test "an unsorted list doesn't cause a panic" (
+  drafts: List<Draft>,
+  request: Request,
+  place: Place,
+) {
+  prefix = bytes(request.prefix)
+  for size in 0..=prefix.size {
+    query = Query { ..query_of(prefix[..size], request), marker: marker_of(place) }
+    expect folders.list(objects_of(drafts), query).rows.size <= query.page_size
   }
 }
 
