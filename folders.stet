@@ -6,7 +6,7 @@
 pub module
 
 import ./src/level { Level }
-import ./src/view { View }
+import ./src/view { Hiding, View }
 
 // What the package needs to know about one of the caller's items.
 pub trait Item {
@@ -68,11 +68,14 @@ pub data Page {
 // Returns a page of the entries and folders that are directly under the query's prefix. The items
 // have to be sorted by the bytes of their keys. Testing that would mean reading them all, so it's
 // left to `check_order`, and rows may be missed or repeated if they aren't.
+//
+// To hide deleted items, this reads past each one that it meets, and to count what's left it reads
+// the whole folder. An Index does neither.
 pub fn list<T: Item>(items: [T], query: Query) -> Page {
   from items
 
-  view = View { items, hides_deleted: query.hide_deleted }
-  Level.new(view, query.prefix).page(query)
+  hiding: Hiding = if query.hide_deleted { :by_reading } else { :nothing }
+  Level.new(View { items, hiding }, query.prefix).page(query)
 }
 
 // The item at this position has a key that sorts before the previous item's.
@@ -91,3 +94,26 @@ pub fn check_order<T: Item>(items: [T]) fails OutOfOrder {
     if items[position].key() < items[position - 1].key() { fail OutOfOrder { position } }
   }
 }
+
+// A list that's known to be in order, with a running count of the items that aren't deleted. It
+// suits a list that's browsed more often than it changes. It owns the items, so that the counts
+// can't go stale.
+pub type Index<T: Item + Owned> { pub readonly items: List<T>, live_before: List<Size> }
+
+// Reads every item once.
+pub fn Index.new(take items: List<T>) -> Index<T> fails OutOfOrder {
+  check_order(items)
+  live_before = view.tally(items)
+  Index { items, live_before }
+}
+
+// Returns the same page as `list`, and leaps even where it hides or counts deleted items.
+pub fn Index.list(self, query: Query) -> Page {
+  from self
+
+  hiding: Hiding = if query.hide_deleted { :by_tally(@live_before) } else { :nothing }
+  Level.new(View { items: @items, hiding }, query.prefix).page(query)
+}
+
+// Gives the items back, so that they can be changed.
+pub fn Index.into_items(take self) -> List<T> { take @items }

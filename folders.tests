@@ -193,3 +193,18 @@ test "the first key that's out of byte order is reported" {
   check_order(["a", "a", "z", "é"])
   check_order(List<Text>())
 }
+
+test "an index refuses a list that's out of order" {
+  expect Index.new(files(["b", "a"])) fails OutOfOrder { position: 1 }
+}
+
+test "an index's items can be taken back, changed and indexed again" {
+  query = Query { page_size: 9 }
+  before = Index.new(files(["a/1", "-b/1"]))
+  expect names(before.list(query)) == ["a/"]
+
+  var items = before.into_items()
+  items[1].deleted = false
+  after = Index.new(items)
+  expect names(after.list(query)) == ["a/", "b/"]
+}

@@ -1,6 +1,6 @@
 // Compares the package with the plain version, on generated stores and on every small one.
 
-import folders { Marker, Query }
+import folders { Index, Marker, Query }
 import ./plain { Line, Object }
 
 // With few symbols, keys often share parts. Any of them may be the separator, so it's tried at both
@@ -60,7 +60,10 @@ fn query_of(prefix: [u8], request: Request) -> Query {
 }
 
 fn expect_plain_page(store: [Object], query: Query) {
-  expect plain.listing_of(folders.list(store, query)) == plain.listing(store, query)
+  expected = plain.listing(store, query)
+  expect plain.listing_of(folders.list(store, query)) == expected
+  index = Index<Object>.new(store)
+  expect plain.listing_of(index.list(query)) == expected
 }
 
 fn expect_each_row_once(store: [Object], query: Query) {
