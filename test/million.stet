@@ -1,0 +1,129 @@
+// Lists stores of a million keys, checks the answers, and checks that a page takes much less time
+// than reading the keys does.
+
+import folders { Index, Item, Marker, Page, Query }
+
+const store_size = 1_000_000
+
+// A listing that read every item would be about as slow as the pass that it's compared with. One
+// that leaps is hundreds of times as fast, which leaves room for a busy machine.
+const least_speedup = 10
+
+data Object { key: Text, deleted: Bool = false }
+
+Object is Item {
+  fn key(self) -> [u8] { @key.bytes }
+  fn is_deleted(self) -> Bool { @deleted }
+}
+
+data Wrong { what: Text }
+
+Wrong is Shown {
+  fn text(self) -> Text { "wrong: {@what}" }
+}
+
+fn confirm(holds: Bool, what: Str) {
+  if not holds { fail Wrong { what } }
+}
+
+// Returns the best of several runs, since a busy machine only ever adds time.
+fn time(what: Str, is_right: fn() -> Bool) -> Duration {
+  var best = 1h
+  for _ in 0..5 {
+    start = Clock.monotonic()
+    confirm(is_right(), what)
+    best = min(best, Clock.monotonic() - start)
+  }
+
+  Console.print("{what}: {best}")
+  best
+}
+
+fn confirm_leaps(what: Str, full_pass: Duration, is_right: fn() -> Bool) {
+  confirm(time(what, is_right) * least_speedup < full_pass, "{what} was too slow")
+}
+
+// Ten folders, each with a chain that leads to 100,000 items.
+fn nested_key(number: Int) -> Text {
+  "user{number / 100_000}/photos/2026/{number.zero_pad(7)}.jpg"
+}
+
+fn has_counts(page: Page, folder_count: Int, descendants: Int) -> Bool {
+  page.rows.size == folder_count and page.rows.all(row => row.descendants == descendants)
+}
+
+fn try_large_folders() {
+  store = List.filled_by(store_size, number => Object { key: nested_key(number) })
+  full_pass = time("reading every key", () => store.is_sorted_by(object => object.key[..]))
+  for marker in [Marker.first, Marker.last] {
+    side = if marker is :first { "first" } else { "last" }
+    query = Query { page_size: 100, marker, join_chains: true }
+    confirm_leaps("the {side} page of 10 folders", full_pass, () => {
+      rows = folders.list(store, query).rows
+      rows.size == 10 and rows[9].name == "user9/photos/2026/"
+    })
+  }
+
+  confirm_leaps("counting, with nothing hidden", full_pass, () => {
+    query = Query { page_size: 100, count_descendants: true, hide_deleted: false }
+    has_counts(folders.list(store, query), 10, 100_000)
+  })
+}
+
+// Every other folder has just one live item, in its middle, and the rest have none.
+fn try_deleted_items() {
+  store = List.filled_by(store_size, number => {
+    Object { key: nested_key(number), deleted: number % 200_000 != 50_000 }
+  })
+
+  query = Query { page_size: 100, count_descendants: true, join_chains: true }
+  full_pass = time("nearly all deleted", () => has_counts(folders.list(store, query), 5, 1))
+
+  start = Clock.monotonic()
+  index = Index.new(store)
+  Console.print("building an index: {Clock.monotonic() - start}")
+  confirm_leaps(
+    "nearly all deleted, by index",
+    full_pass,
+    () => has_counts(index.list(query), 5, 1),
+  )
+}
+
+fn pages_forward_in_order(store: [Object], page_size: Int) -> Bool {
+  var query = Query { page_size }, seen = 0
+  loop {
+    page = folders.list(store, query)
+    for row in page.rows {
+      if row.position != seen { return false }
+      seen += 1
+    }
+
+    query.marker = page.next else return seen == store.size
+  }
+}
+
+fn pages_backward_in_order(store: [Object], page_size: Int) -> Bool {
+  var query = Query { page_size, marker: :last }, unseen = store.size
+  loop {
+    page = folders.list(store, query)
+    for row in reverse page.rows {
+      unseen -= 1
+      if row.position != unseen { return false }
+    }
+
+    query.marker = page.previous else return unseen == 0
+  }
+}
+
+fn try_one_flat_folder() {
+  store = List.filled_by(store_size, number => Object { key: "{number.zero_pad(7)}.jpg" })
+  _ = time("all entries, forward by 1,000", () => pages_forward_in_order(store, 1000))
+  _ = time("all entries, backward by 1,000", () => pages_backward_in_order(store, 1000))
+  _ = time("all entries, on one page", () => pages_forward_in_order(store, Int.max_value()))
+}
+
+fn main() {
+  try_large_folders()
+  try_deleted_items()
+  try_one_flat_folder()
+}
