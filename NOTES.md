@@ -15,3 +15,9 @@
 7. A huge folder doesn't slow down the listing that it's in: the items beneath it are leapt over, and not read.
 
 ## Other rules
+- A prefix needn't end with the separator. "a/c" lists the entry "a/cat" and the folder "a/c/", but nothing inside that folder.
+- An empty part counts as a part, so the folder "a/" may hold the folder "a//".
+- A marker stands for the whole row that it falls in, and that row is left out in both directions. After "a/b" at the top level comes whatever follows the folder "a/".
+- A marker beyond all the rows gives an empty page, whose `previous` is `:last` or whose `next` is `:first` if there are rows on that side.
+- A count is of items and not of subfolders. It includes a key such as "a/" that is the folder's own name, and each of several items with the same key.
+- A chain is never joined down to an entry, and a visible key such as "a/" stops the chain at that folder.

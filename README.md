@@ -1,2 +1,50 @@
 # folders
-Lists a flat sorted list of keys as if it were folders, one level and one page at a time.
+Lists a flat sorted list of keys as if it were folders, one level and one page at a time. The end of each folder is found by search, so a page takes about as long for a million keys as for a thousand.
+
+Add it to your program with `stet add DIR local/folders`, where DIR is this folder.
+
+```stet
+import local/folders { Query }
+
+fn main() {
+  keys = ["a", "a/b", "a/c/d", "b/c", "z"]
+  folders.check_order(keys)
+
+  var query = Query { prefix: "", separator: '/', page_size: 3 }
+  loop {
+    page = folders.list(keys, query)
+    for row in page.rows { Console.print("{row.kind} {row.name.utf8_lossy()}") }
+    query.marker = page.next else break
+  }
+}
+```
+That prints `entry a`, `folder a/`, `folder b/` and `entry z`.
+
+**The keys have to be sorted by their bytes,** as `sort` sorts a list of Texts. That puts "a.txt" before "a/b", which sorting part by part doesn't. `list` can't test this without reading every key, and may miss or repeat rows if it's not so. Call `check_order` once if you aren't sure.
+
+Items can be Texts, Strs, or your own type with a line for the trait `Item`, which gives its key as bytes and may say that it's deleted. demo/main.stet is a program that does that.
+
+| A `Query` has | Default | Meaning |
+|-|-|-|
+| `prefix` | empty | Only keys that start with it are listed. To open a folder, pass its name, separator included. |
+| `separator` | `'/'` | The byte that ends each part of a key. |
+| `page_size` | required | The most rows on a page, from 1 up. `PageSize.of(n)` checks a number from outside. |
+| `marker` | `:first` | Which page: `:first`, `:last`, `:after(name)` or `:before(name)`. |
+| `hide_deleted` | true | Lists as if the deleted items weren't there. |
+| `count_descendants` | false | Gives each folder the number of visible items beneath it, at any depth. |
+| `join_chains` | false | Lists a folder that holds only one folder as that one, so "a/" may become "a/b/c/". |
+
+A `Page` has its `rows` in order of name, and the markers `previous` and `next`, each of which is none if there's nothing more that way. A marker holds a name and not a position, so it still works after the list has changed. A `Row` has a `kind` (`:entry` or `:folder`), a full `name`, the `position` of its first visible item in your list, and its `descendants`.
+
+## Many deleted items
+`list` needs no setup, so it suits a list that keeps changing. But it reads past each deleted item that it meets, and a count that leaves them out reads the whole folder. If that matters, `index = folders.Index.new(items)` checks the order and tallies the deleted items once, at 8 bytes an item. `index.list(query)` then gives the same pages, and always leaps. `index.items` reads the items, and `index.into_items()` gives them back.
+
+| On a million keys, on one core | Time |
+|-|-:|
+| A page of 10 folders, each of 100,000 items | 2 µs |
+| The same with counts, if deleted items are hidden | 4 ms, or 2 µs by an Index |
+| Building an Index | 15 ms |
+| Paging through a million entries, 1,000 at a time | 19 ms forward, 27 ms backward |
+
+## What's tested
+Pages are compared with those of a slow, plain version, on generated stores and on every store that can be made of seven awkward keys. test/million.stet checks answers and speed on a million keys.

@@ -1,7 +1,7 @@
 // Lists stores of a million keys, checks the answers, and checks that a page takes much less time
 // than reading the keys does.
 
-import folders { Index, Item, Marker, Page, Query }
+import folders { Index, Item, Marker, Page, PageSize, Query }
 
 const store_size = 1_000_000
 
@@ -89,7 +89,7 @@ fn try_deleted_items() {
   )
 }
 
-fn pages_forward_in_order(store: [Object], page_size: Int) -> Bool {
+fn pages_forward_in_order(store: [Object], page_size: PageSize) -> Bool {
   var query = Query { page_size }, seen = 0
   loop {
     page = folders.list(store, query)
@@ -102,7 +102,7 @@ fn pages_forward_in_order(store: [Object], page_size: Int) -> Bool {
   }
 }
 
-fn pages_backward_in_order(store: [Object], page_size: Int) -> Bool {
+fn pages_backward_in_order(store: [Object], page_size: PageSize) -> Bool {
   var query = Query { page_size, marker: :last }, unseen = store.size
   loop {
     page = folders.list(store, query)
