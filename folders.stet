@@ -75,7 +75,13 @@ pub fn list<T: Item>(items: [T], query: Query) -> Page {
   from items
 
   hiding: Hiding = if query.hide_deleted { :by_reading } else { :nothing }
-  Level.new(View { items, hiding }, query.prefix).page(query)
+  Level.new(View.new(items, hiding), query.prefix).page(query)
+}
+
+pub spec fn is_in_order<T: Item>(items: [T]) -> Bool {
+  every j in 0..items.size {
+    every i in 0..j { items[i].key() <= items[j].key() }
+  }
 }
 
 // The item at this position has a key that sorts before the previous item's.
@@ -90,6 +96,8 @@ OutOfOrder is Shown {
 // Fails at the first key that's out of order. Sorting part by part isn't the same as sorting by
 // bytes, which puts "a.txt" before "a/b".
 pub fn check_order<T: Item>(items: [T]) fails OutOfOrder {
+  claim succeeds == is_in_order(items)
+
   for position in 1..items.size {
     if items[position].key() < items[position - 1].key() { fail OutOfOrder { position } }
   }
@@ -99,6 +107,7 @@ pub fn check_order<T: Item>(items: [T]) fails OutOfOrder {
 // suits a list that's browsed more often than it changes. It owns the items, so that the counts
 // can't go stale.
 pub type Index<T: Item + Owned> { pub readonly items: List<T>, live_before: List<Size> }
+  claim view.is_tally(@live_before, @items)
 
 // Reads every item once.
 pub fn Index.new(take items: List<T>) -> Index<T> fails OutOfOrder {
@@ -112,7 +121,7 @@ pub fn Index.list(self, query: Query) -> Page {
   from self
 
   hiding: Hiding = if query.hide_deleted { :by_tally(@live_before) } else { :nothing }
-  Level.new(View { items: @items, hiding }, query.prefix).page(query)
+  Level.new(View.new(@items, hiding), query.prefix).page(query)
 }
 
 // Gives the items back, so that they can be changed.

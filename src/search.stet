@@ -8,9 +8,15 @@
 // belong to the run have to come before those that don't.
 pub fn run_end<T: Any>(items: [T], start: Size, end: Size, belongs: fn(T) -> Bool) -> Size {
   require start <= end <= items.size
+  claim start <= result <= end
+  claim result == start or belongs(items[result - 1])
+  claim result == end or not belongs(items[result])
 
   var low = start, step = 1
   while step <= end - low and belongs(items[low + step - 1]) {
+    invariant start <= low <= end and step == low - start + 1
+    invariant low == start or belongs(items[low - 1])
+
     low += step
     step *= 2
   }
@@ -23,9 +29,15 @@ pub fn run_end<T: Any>(items: [T], start: Size, end: Size, belongs: fn(T) -> Boo
 // belong to the run have to come after those that don't.
 pub fn run_start<T: Any>(items: [T], start: Size, end: Size, belongs: fn(T) -> Bool) -> Size {
   require start <= end <= items.size
+  claim start <= result <= end
+  claim result == end or belongs(items[result])
+  claim result == start or not belongs(items[result - 1])
 
   var high = end, step = 1
   while step <= high - start and belongs(items[high - step]) {
+    invariant start <= high <= end and step == end - high + 1
+    invariant high == end or belongs(items[high])
+
     high -= step
     step *= 2
   }

@@ -6,15 +6,36 @@ import ./search
 // Whether deleted items are hidden, and how they're found. A tally is what `tally` returns.
 pub type Hiding = nothing | by_reading | by_tally([Size])
 
-pub data View<T: Item> { items: [T], hiding: Hiding }
+pub type View<T: Item> { pub readonly items: [T], pub readonly hiding: Hiding }
+  claim if @hiding is :by_tally(live_before) { is_tally(live_before, @items) }
+
+pub spec fn View.shows(self, at: Int) -> Bool {
+  0 <= at < @items.size and (@hiding is :nothing or not @items[at].is_deleted())
+}
+
+pub spec fn is_tally<T: Item>(live_before: [Size], items: [T]) -> Bool {
+  live_before.size == items.size + 1 and every at in 0..=items.size {
+    live_before[at] == items[..at].count(item => not item.is_deleted())
+  }
+}
+
+pub fn View.new(items: [T], hiding: Hiding) -> View<T> {
+  proved require if hiding is :by_tally(live_before) { is_tally(live_before, items) }
+
+  View { items, hiding }
+}
 
 // Returns how many items that aren't deleted come before each position, and then their total. It
 // stays level across a run of deleted items, so a search can leap over those.
 pub fn tally<T: Item>(items: [T]) -> List<Size> {
+  claim is_tally(result, items)
+
   var live_before = List<Size>(), live: Size = 0
   live_before.reserve(items.size + 1)
   live_before.push(live)
-  for item in items {
+  for at, item in items {
+    invariant is_tally(live_before, items[..at]) and live == live_before[at]
+
     if not item.is_deleted() { live += 1 }
     live_before.push(live)
   }
@@ -25,6 +46,8 @@ pub fn tally<T: Item>(items: [T]) -> List<Size> {
 // Returns the position of the first visible item in start..end.
 pub fn View.first_visible(self, start: Size, end: Size) -> Size? {
   require start <= end <= @items.size
+  claim if result is some(first) { start <= first < end and @shows(first) }
+  claim every at in start..(result else end) { not @shows(at) }
 
   if start == end { return none }
   match @hiding {
@@ -40,6 +63,10 @@ pub fn View.first_visible(self, start: Size, end: Size) -> Size? {
 // Returns the position of the last visible item in start..end.
 pub fn View.last_visible(self, start: Size, end: Size) -> Size? {
   require start <= end <= @items.size
+  claim if result is some(last) { start <= last < end and @shows(last) }
+  claim every at in start..end {
+    if @shows(at) { result is some(last) and at <= last }
+  }
 
   if start == end { return none }
   match @hiding {
@@ -54,6 +81,7 @@ pub fn View.last_visible(self, start: Size, end: Size) -> Size? {
 
 pub fn View.count_visible(self, start: Size, end: Size) -> Size {
   require start <= end <= @items.size
+  claim result == @items[start..end].count(item => @hiding is :nothing or not item.is_deleted())
 
   match @hiding {
     :nothing => end - start
