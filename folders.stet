@@ -5,6 +5,8 @@
 
 pub module
 
+must not panic
+
 import ./src/level { Level }
 import ./src/view { Hiding, View }
 
@@ -73,6 +75,7 @@ pub data Page {
 // the whole folder. An Index does neither.
 pub fn list<T: Item>(items: [T], query: Query) -> Page {
   from items
+  claim terminates
 
   hiding: Hiding = if query.hide_deleted { :by_reading } else { :nothing }
   Level.new(View.new(items, hiding), query.prefix).page(query)
@@ -119,6 +122,7 @@ pub fn Index.new(take items: List<T>) -> Index<T> fails OutOfOrder {
 // Returns the same page as `list`, and leaps even where it hides or counts deleted items.
 pub fn Index.list(self, query: Query) -> Page {
   from self
+  claim terminates
 
   hiding: Hiding = if query.hide_deleted { :by_tally(@live_before) } else { :nothing }
   Level.new(View.new(@items, hiding), query.prefix).page(query)

@@ -11,6 +11,7 @@ import ./view { View }
 // The items in start..end are those whose keys start with the query's prefix.
 // The query isn't kept here, or a page would borrow it, and callers couldn't edit it for the next.
 pub type Level<T: Item> { view: View<T>, start: Size, end: Size }
+  where start <= end <= view.items.size
 
 pub fn Level.new(view: View<T>, prefix: [u8]) -> Level<T> {
   from view
@@ -58,9 +59,12 @@ fn Level.locate(self, marker: [u8], query: Query) -> (Size, Size) {
 // Both walks begin each row at a visible item, so a folder that has none never becomes a row.
 fn Level.walk_forward(self, start: Size, query: Query) -> Stretch {
   from self
+  require @start <= start <= @end
 
   var rows = List<Row>(), end = start
   while rows.size < query.page_size {
+    invariant start <= end <= @end
+
     first = @view.first_visible(end, @end) else break
     (kind, name) = names.row_of(@view.items[first].key(), query)
     end = @row_end(first + 1, kind, name)
@@ -72,9 +76,12 @@ fn Level.walk_forward(self, start: Size, query: Query) -> Stretch {
 
 fn Level.walk_backward(self, end: Size, query: Query) -> Stretch {
   from self
+  require @start <= end <= @end
 
   var rows = List<Row>(), start = end
   while rows.size < query.page_size {
+    invariant @start <= start <= end
+
     last = @view.last_visible(@start, start) else break
     (kind, name) = names.row_of(@view.items[last].key(), query)
     start = @row_start(last, kind, name)
@@ -89,6 +96,7 @@ fn Level.walk_backward(self, end: Size, query: Query) -> Stretch {
 // Makes the row whose visible items are in first..end. The one at `first` is visible.
 fn Level.row(self, kind: Kind, name: [u8], first: Size, end: Size, query: Query) -> Row {
   from self, name
+  require first < end <= @end
 
   if kind is :entry { return Row { kind, name, position: first } }
   descendants = if query.count_descendants { @view.count_visible(first, end) } else { none }
@@ -102,10 +110,14 @@ fn Level.row(self, kind: Kind, name: [u8], first: Size, end: Size, query: Query)
 
 // Leaps forward over what's left of a row.
 fn Level.row_end(self, at: Size, kind: Kind, name: [u8]) -> Size {
+  require at <= @end
+
   search.run_end(@view.items, at, @end, item => names.is_in_row(item.key(), kind, name))
 }
 
 // Leaps backward over what's left of a row.
 fn Level.row_start(self, at: Size, kind: Kind, name: [u8]) -> Size {
+  require @start <= at <= @end
+
   search.run_start(@view.items, @start, at, item => names.is_in_row(item.key(), kind, name))
 }

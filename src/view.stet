@@ -54,7 +54,8 @@ pub fn View.first_visible(self, start: Size, end: Size) -> Size? {
     :nothing => start
     :by_reading => start + try @items[start..end].find_where(item => not item.is_deleted())
     :by_tally(live_before) => {
-      rise = search.run_end(live_before, start + 1, end + 1, live => live == live_before[start])
+      live_so_far = live_before[start]
+      rise = search.run_end(live_before, start + 1, end + 1, live => live == live_so_far)
       if rise <= end { rise - 1 } else { none }
     }
   }
@@ -73,7 +74,8 @@ pub fn View.last_visible(self, start: Size, end: Size) -> Size? {
     :nothing => end - 1
     :by_reading => start + try @items[start..end].find_last_where(item => not item.is_deleted())
     :by_tally(live_before) => {
-      rise = search.run_start(live_before, start, end, live => live == live_before[end])
+      live_so_far = live_before[end]
+      rise = search.run_start(live_before, start, end, live => live == live_so_far)
       if start < rise { rise - 1 } else { none }
     }
   }
