@@ -1,11 +1,21 @@
 // Decides which row a key belongs to.
 
 import ../folders { Kind, Query }
+import ./lemmas/order
+import ./rules { is_rolled_up, row_name }
 
 // Returns the kind and the name of a key's row. A key from outside the prefix, as a marker may be,
 // stands for itself.
 pub fn row_of(key: [u8], query: Query) -> (Kind, [u8]) {
   from key
+  claim (result.0 is :folder) == is_rolled_up(key, query.prefix, query.separator)
+  claim result.1 == row_name(key, query.prefix, query.separator)
+  claim every other: [u8] {
+    is_in_row(other, result.0, result.1)
+      == (row_name(other, query.prefix, query.separator) == result.1)
+  } by {
+    order.same_row(key, other, query.prefix, query.separator)
+  }
 
   rest = key.strip_prefix(query.prefix) else return (:entry, key)
   at = rest.find(query.separator) else return (:entry, key)
