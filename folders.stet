@@ -8,6 +8,7 @@ pub module
 must not panic
 
 import ./src/level { Level }
+import ./src/rules
 import ./src/view { Hiding, View }
 
 // What the package needs to know about one of the caller's items.
@@ -81,12 +82,6 @@ pub fn list<T: Item>(items: [T], query: Query) -> Page {
   Level.new(View.new(items, hiding), query.prefix).page(query)
 }
 
-pub spec fn is_in_order<T: Item>(items: [T]) -> Bool {
-  every j in 0..items.size {
-    every i in 0..j { items[i].key() <= items[j].key() }
-  }
-}
-
 // The item at this position has a key that sorts before the previous item's.
 pub data OutOfOrder { position: Size }
 
@@ -99,7 +94,7 @@ OutOfOrder is Shown {
 // Fails at the first key that's out of order. Sorting part by part isn't the same as sorting by
 // bytes, which puts "a.txt" before "a/b".
 pub fn check_order<T: Item>(items: [T]) fails OutOfOrder {
-  claim succeeds == is_in_order(items)
+  claim succeeds == rules.is_in_order(items)
 
   for position in 1..items.size {
     if items[position].key() < items[position - 1].key() { fail OutOfOrder { position } }

@@ -4,7 +4,10 @@
 // one run of the items, and each of its rows is a run inside that.
 
 import ../folders { Item, Kind, Marker, Page, Query, Row }
+import ./lemmas/order
+import ./lemmas/runs
 import ./names
+import ./rules
 import ./search
 import ./view { View }
 
@@ -13,12 +16,24 @@ import ./view { View }
 pub type Level<T: Item> { view: View<T>, start: Size, end: Size }
   where start <= end <= view.items.size
 
+// Whether this is the query's level of a sorted list. Rows are only claimed to be right if it is.
+pub spec fn Level.answers(self, query: Query) -> Bool {
+  rules.is_in_order(@view.items)
+    and runs.is_run_of(@view.items, query.prefix, @start, @end)
+    and (@view.hiding is not :nothing) == query.hide_deleted
+}
+
 pub fn Level.new(view: View<T>, prefix: [u8]) -> Level<T> {
   from view
+  claim identical(result.view, view)
+  claim if rules.is_in_order(view.items) {
+    runs.is_run_of(view.items, prefix, result.start, result.end)
+  }
 
   items = view.items
   start = items.partition_point(item => item.key() < prefix)
   end = search.run_end(items, start, items.size, item => item.key().starts_with(prefix))
+  proof if rules.is_in_order(items) { runs.prefix_run(items, prefix, start, end) }
   Level { view, start, end }
 }
 
@@ -97,14 +112,29 @@ fn Level.walk_backward(self, end: Size, query: Query) -> Stretch {
 fn Level.row(self, kind: Kind, name: [u8], first: Size, end: Size, query: Query) -> Row {
   from self, name
   require first < end <= @end
+  spec listing = rules.listing(@view.items, query)
+  spec is_sound = @answers(query)
+    and runs.is_span_of_row(listing, first, end)
+    and name == listing.name_at(first)
+    and (kind is :folder)
+      == rules.is_rolled_up(listing.key_at(first), query.prefix, query.separator)
+  claim result.position == first
+  claim if is_sound { listing.is_row(result) }
 
   if kind is :entry { return Row { kind, name, position: first } }
+  proof if is_sound {
+    runs.folder_span(listing, first, end)
+    runs.folder_count(listing, first, end)
+  }
+
   descendants = if query.count_descendants { @view.count_visible(first, end) } else { none }
+  prove if is_sound and descendants is some(count) { count == listing.count_under(name) }
   if not query.join_chains { return Row { kind, name, position: first, descendants } }
 
   last = @view.last_visible(first + 1, end) else first
   joined =
     names.deepest_folder(name, @view.items[first].key(), @view.items[last].key(), query.separator)
+  prove if is_sound { listing.is_end_of_chain(joined, name) }
   Row { kind, name: joined, position: first, descendants }
 }
 

@@ -33,6 +33,18 @@ pub fn is_in_row(key: [u8], kind: Kind, name: [u8]) -> Bool {
 // between them are in it too.
 pub fn deepest_folder(folder: [u8], first: [u8], last: [u8], separator: u8) -> [u8] {
   from folder, first
+  claim if folder.last() == separator and first.starts_with(folder) and last.starts_with(folder) {
+    result.last() == separator
+      and result.starts_with(folder)
+      and first.starts_with(result)
+      and last.starts_with(result)
+  }
+
+  claim every other: [u8] {
+    if other.last() == separator and first.starts_with(other) and last.starts_with(other) {
+      other.size <= result.size
+    }
+  }
 
   shared_start = first.common_prefix(last)
   at = shared_start.find_last(separator) else return folder
