@@ -77,6 +77,7 @@ pub data Page {
 pub fn list<T: Item>(items: [T], query: Query) -> Page {
   from items
   claim terminates
+  claim if rules.is_in_order(items) { rules.is_page(result, items, query) }
 
   hiding: Hiding = if query.hide_deleted { :by_reading } else { :nothing }
   Level.new(View.new(items, hiding), query.prefix).page(query)
@@ -105,10 +106,13 @@ pub fn check_order<T: Item>(items: [T]) fails OutOfOrder {
 // suits a list that's browsed more often than it changes. It owns the items, so that the counts
 // can't go stale.
 pub type Index<T: Item + Owned> { pub readonly items: List<T>, live_before: List<Size> }
-  claim view.is_tally(@live_before, @items)
+  claim rules.is_in_order(@items) and view.is_tally(@live_before, @items)
 
 // Reads every item once.
 pub fn Index.new(take items: List<T>) -> Index<T> fails OutOfOrder {
+  claim succeeds == rules.is_in_order(old items)
+  claim if succeeds { identical(result.items, old items) }
+
   check_order(items)
   live_before = view.tally(items)
   Index { items, live_before }
@@ -118,6 +122,7 @@ pub fn Index.new(take items: List<T>) -> Index<T> fails OutOfOrder {
 pub fn Index.list(self, query: Query) -> Page {
   from self
   claim terminates
+  claim rules.is_page(result, @items, query)
 
   hiding: Hiding = if query.hide_deleted { :by_tally(@live_before) } else { :nothing }
   Level.new(View.new(@items, hiding), query.prefix).page(query)

@@ -6,6 +6,7 @@
 import ../folders { Item, Kind, Marker, Page, Query, Row }
 import ./lemmas/order
 import ./lemmas/runs
+import ./lemmas/walks
 import ./names
 import ./rules
 import ./search
@@ -42,12 +43,18 @@ type Stretch { start: Size, end: Size, rows: List<Row> }
 
 pub fn Level.page(self, query: Query) -> Page {
   from self
+  spec listing = rules.listing(@view.items, query)
+  claim if @answers(query) { rules.is_page(result, @view.items, query) }
 
   Stretch { start, end, rows } = match query.marker {
     :first => @walk_forward(@start, query)
     :last => @walk_backward(@end, query)
     :after(marker) => @walk_forward(@locate(marker, query).1, query)
     :before(marker) => @walk_backward(@locate(marker, query).0, query)
+  }
+
+  proof if @answers(query) {
+    walks.stretch_is_page(listing, rows, start, end, query.marker, query.page_size)
   }
 
   previous = @view.last_visible(@start, start).map(_ => marker_before(rows))
@@ -66,6 +73,17 @@ fn marker_after(rows: [Row]) -> Marker {
 
 // Returns where the marker's row starts and ends, or where it would be if it has no items.
 fn Level.locate(self, marker: [u8], query: Query) -> (Size, Size) {
+  spec listing = rules.listing(@view.items, query)
+  claim @start <= result.0 <= result.1 <= @end
+  claim if @answers(query) {
+    every at in @start..@end {
+      (at < result.0) == (listing.name_at(at) < listing.name_of(marker))
+        and (result.1 <= at) == (listing.name_of(marker) < listing.name_at(at))
+    }
+  }
+
+  proof if @answers(query) { walks.names_in_order(listing) }
+  proof walks.compare_with_name(listing, marker)
   (kind, name) = names.row_of(marker, query)
   start = @start + @view.items[@start..@end].partition_point(item => item.key() < name)
   (start, @row_end(start, kind, name))
@@ -75,14 +93,29 @@ fn Level.locate(self, marker: [u8], query: Query) -> (Size, Size) {
 fn Level.walk_forward(self, start: Size, query: Query) -> Stretch {
   from self
   require @start <= start <= @end
+  spec listing = rules.listing(@view.items, query)
+  spec is_sound = @answers(query) and walks.is_gap(listing, start)
+  claim result.start == start
+    and start <= result.end <= @end
+    and result.rows.size <= query.page_size
+  claim if is_sound { walks.is_stretch(listing, result.rows, start, result.end) }
+  claim if is_sound and result.rows.size < query.page_size {
+    walks.shows_nothing(listing, result.end, @view.items.size)
+  }
 
   var rows = List<Row>(), end = start
   while rows.size < query.page_size {
-    invariant start <= end <= @end
+    invariant start <= end <= @end and rows.size <= query.page_size
+    invariant if is_sound { walks.is_stretch(listing, rows, start, end) }
 
     first = @view.first_visible(end, @end) else break
     (kind, name) = names.row_of(@view.items[first].key(), query)
     end = @row_end(first + 1, kind, name)
+    proof if is_sound { walks.names_in_order(listing) }
+    prove if is_sound {
+      runs.is_span_of_row(listing, first, end) and walks.is_gap(listing, end)
+    }
+
     rows.push(@row(kind, name, first, end, query))
   }
 
@@ -92,15 +125,32 @@ fn Level.walk_forward(self, start: Size, query: Query) -> Stretch {
 fn Level.walk_backward(self, end: Size, query: Query) -> Stretch {
   from self
   require @start <= end <= @end
+  spec listing = rules.listing(@view.items, query)
+  spec is_sound = @answers(query) and walks.is_gap(listing, end)
+  claim result.end == end and @start <= result.start <= end and result.rows.size <= query.page_size
+  claim if is_sound { walks.is_stretch(listing, result.rows, result.start, end) }
+  claim if is_sound and result.rows.size < query.page_size {
+    walks.shows_nothing(listing, 0, result.start)
+  }
 
   var rows = List<Row>(), start = end
   while rows.size < query.page_size {
-    invariant @start <= start <= end
+    invariant @start <= start <= end and rows.size <= query.page_size
+    invariant if is_sound {
+      walks.is_gap(listing, start)
+        and walks.covers(listing, rows, start, end)
+        and walks.descend(rows)
+    }
 
     last = @view.last_visible(@start, start) else break
     (kind, name) = names.row_of(@view.items[last].key(), query)
     start = @row_start(last, kind, name)
     first = @view.first_visible(start, last) else last
+    proof if is_sound { walks.names_in_order(listing) }
+    prove if is_sound {
+      runs.is_span_of_row(listing, first, last + 1) and walks.is_gap(listing, start)
+    }
+
     rows.push(@row(kind, name, first, last + 1, query))
   }
 

@@ -1,7 +1,7 @@
 // Says what a right answer is, for the claims. None of this is compiled, and it calls none of the
 // code that it judges.
 
-import ../folders { Item, Query, Row }
+import ../folders { Item, Marker, Page, Query, Row }
 
 pub spec fn is_in_order<T: Item>(items: [T]) -> Bool {
   every j in 0..items.size {
@@ -91,4 +91,86 @@ pub spec fn Listing.holds_all_of(self, inner: [u8], folder: [u8]) -> Bool {
   inner.last() == @separator and every at in 0..@items.size {
     if @shows(at) and @key_at(at).starts_with(folder) { @key_at(at).starts_with(inner) }
   }
+}
+
+// Right rows, in order of name, so that none is repeated.
+pub spec fn Listing.are_rows(self, rows: [Row]) -> Bool {
+  (every row in rows { @is_row(row) }) and every j in 0..rows.size {
+    every i in 0..j { @name_at(rows[i].position) < @name_at(rows[j].position) }
+  }
+}
+
+pub spec fn Listing.has_row_for(self, rows: [Row], at: Int) -> Bool {
+  any row in rows { @name_at(row.position) == @name_at(at) }
+}
+
+pub spec fn is_forward(marker: Marker) -> Bool { marker is :first | :after(_) }
+
+// Whether an item's row is on the side of the marker that was asked for.
+pub spec fn Listing.is_beyond(self, marker: Marker, at: Int) -> Bool {
+  match marker {
+    :first | :last => true
+    :after(key) => @name_of(key) < @name_at(at)
+    :before(key) => @name_at(at) < @name_of(key)
+  }
+}
+
+// Whether an item's row sorts before a page's rows. An empty page is at the end that it was
+// heading for.
+pub spec fn Listing.precedes(self, rows: [Row], marker: Marker, at: Int) -> Bool {
+  if rows.first() is some(row) { @name_at(at) < @name_at(row.position) } else { is_forward(marker) }
+}
+
+pub spec fn Listing.follows(self, rows: [Row], marker: Marker, at: Int) -> Bool {
+  if rows.last() is some(row) {
+    @name_at(row.position) < @name_at(at)
+  } else {
+    not is_forward(marker)
+  }
+}
+
+// A page has the rows nearest to the marker, and leaves one out only if it's full without it.
+pub spec fn Listing.are_nearest(self, rows: [Row], marker: Marker, page_size: Int) -> Bool {
+  rows.size <= page_size
+    and (every row in rows { @is_beyond(marker, row.position) })
+    and every at in 0..@items.size {
+      if @shows(at) and @is_beyond(marker, at) and not @has_row_for(rows, at) {
+        rows.size == page_size
+          and if is_forward(marker) {
+            @follows(rows, marker, at)
+          } else {
+            @precedes(rows, marker, at)
+          }
+      }
+    }
+}
+
+// A page offers a way on to each side that has something to show, starting from its own edge.
+pub spec fn Listing.has_right_links(self, page: Page, marker: Marker) -> Bool {
+  rows = page.rows
+  (page.previous is not none)
+      == (any at in 0..@items.size { @shows(at) and @precedes(rows, marker, at) })
+    and (page.next is not none)
+      == (any at in 0..@items.size { @shows(at) and @follows(rows, marker, at) })
+    and (if page.previous is some(link) {
+      if rows.first() is some(row) {
+        link is :before(key) and key == row.name
+      } else {
+        link is :last
+      }
+    })
+    and if page.next is some(link) {
+      if rows.last() is some(row) {
+        link is :after(key) and key == row.name
+      } else {
+        link is :first
+      }
+    }
+}
+
+pub spec fn is_page<T: Item>(page: Page, items: [T], query: Query) -> Bool {
+  whole = listing(items, query)
+  whole.are_rows(page.rows)
+    and whole.are_nearest(page.rows, query.marker, query.page_size)
+    and whole.has_right_links(page, query.marker)
 }

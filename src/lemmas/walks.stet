@@ -1,0 +1,111 @@
+// Why a walk from one row to the next finds each row once.
+
+import ../../folders { Item, Marker, Row }
+import ../rules { Listing, is_forward, is_in_order }
+import ./order
+import ./runs { is_run_of, is_span_of_row }
+
+pub proof fn names_in_order<T: Item>(listing: Listing<T>) {
+  require is_in_order(listing.items)
+  claim every j in 0..listing.items.size {
+    every i in 0..j { listing.name_at(i) <= listing.name_at(j) }
+  } by {
+    order.names_keep_order(listing.key_at(i), listing.key_at(j), listing.prefix, listing.separator)
+  }
+}
+
+// No row has visible items on both sides of a gap.
+pub spec fn is_gap<T: Item>(listing: Listing<T>, gap: Int) -> Bool {
+  every i in 0..gap {
+    every j in gap..listing.items.size {
+      if listing.shows(i) and listing.shows(j) { listing.name_at(i) < listing.name_at(j) }
+    }
+  }
+}
+
+pub spec fn shows_nothing<T: Item>(listing: Listing<T>, start: Int, end: Int) -> Bool {
+  every at in start..end { not listing.shows(at) }
+}
+
+// These are the rows of the visible items in start..end, in any order.
+pub spec fn covers<T: Item>(listing: Listing<T>, rows: [Row], start: Int, end: Int) -> Bool {
+  (every row in rows { listing.is_row(row) and start <= row.position < end })
+    and every at in start..end {
+      if listing.shows(at) { listing.has_row_for(rows, at) }
+    }
+}
+
+pub spec fn ascend(rows: [Row]) -> Bool {
+  every j in 0..rows.size {
+    every i in 0..j { rows[i].position < rows[j].position }
+  }
+}
+
+pub spec fn descend(rows: [Row]) -> Bool {
+  every j in 0..rows.size {
+    every i in 0..j { rows[i].position > rows[j].position }
+  }
+}
+
+// What a walk in either direction finds.
+pub spec fn is_stretch<T: Item>(listing: Listing<T>, rows: [Row], start: Int, end: Int) -> Bool {
+  is_gap(listing, start)
+    and is_gap(listing, end)
+    and covers(listing, rows, start, end)
+    and ascend(rows)
+}
+
+// A marker's gap has the rows that it asks for on one side, and the rest on the other.
+pub spec fn is_gap_of<T: Item>(listing: Listing<T>, marker: Marker, gap: Int) -> Bool {
+  is_gap(listing, gap) and every at in 0..listing.items.size {
+    if listing.shows(at) {
+      listing.is_beyond(marker, at) == ((gap <= at) == is_forward(marker))
+    }
+  }
+}
+
+// A key sorts before a row's name exactly when its own row does.
+pub proof fn compare_with_name<T: Item>(listing: Listing<T>, key: [u8]) {
+  spec name = listing.name_of(key)
+
+  claim every at in 0..listing.items.size {
+    (listing.key_at(at) < name) == (listing.name_at(at) < name)
+  } by {
+    order.name_starts_key(listing.key_at(at), listing.prefix, listing.separator)
+    order.name_is_in_its_row(key, listing.prefix, listing.separator)
+    if name <= listing.key_at(at) {
+      order.names_keep_order(name, listing.key_at(at), listing.prefix, listing.separator)
+    }
+  }
+}
+
+pub proof fn stretch_is_page<T: Item>(
+  listing: Listing<T>,
+  rows: [Row],
+  start: Int,
+  end: Int,
+  marker: Marker,
+  page_size: Int,
+) {
+  require is_in_order(listing.items), 0 <= start <= end <= listing.items.size
+  require is_stretch(listing, rows, start, end), rows.size <= page_size, page_size >= 1
+  require is_gap_of(listing, marker, if is_forward(marker) { start } else { end })
+  require rows.size == page_size
+    or if is_forward(marker) {
+      shows_nothing(listing, end, listing.items.size)
+    } else {
+      shows_nothing(listing, 0, start)
+    }
+
+  claim listing.are_rows(rows) and listing.are_nearest(rows, marker, page_size)
+  claim every at in 0..listing.items.size {
+    if listing.shows(at) {
+      listing.precedes(rows, marker, at) == (at < start)
+        and listing.follows(rows, marker, at) == (end <= at)
+    }
+  }
+
+  names_in_order(listing)
+  prove every row in rows { listing.shows(row.position) }
+  prove listing.are_rows(rows)
+}
