@@ -88,3 +88,87 @@ pub fn page_backward<T: Item>(items: [T], query: Query) -> List<Row> {
     cursor.marker = page.previous else return rows
   }
 }
+
+// The rest say what a user would notice, in terms of only the keys and the rows, so that a mistake
+// in rules.stet would show.
+
+spec fn is_visible<T: Item>(item: T, listing: Listing<T>) -> Bool {
+  item.key().starts_with(listing.prefix) and not (listing.hide_deleted and item.is_deleted())
+}
+
+spec fn leads_to(row: Row, key: [u8]) -> Bool {
+  match row.kind {
+    :entry => key == row.name
+    :folder => key.starts_with(row.name)
+  }
+}
+
+proof fn row_leads_to_its_items<T: Item>(listing: Listing<T>, row: Row, at: Int) {
+  require listing.is_row(row), listing.shows(at)
+  claim leads_to(row, listing.key_at(at)) == (listing.name_at(at) == listing.name_at(row.position))
+
+  unfold listing.is_row(row)
+  order.same_row(
+    listing.key_at(row.position),
+    listing.key_at(at),
+    listing.prefix,
+    listing.separator,
+  )
+}
+
+pub proof fn no_row_is_a_dead_end<T: Item>(rows: [Row], listing: Listing<T>, row: Row) {
+  require listing.are_rows(rows), rows.has(row)
+  claim row.position < listing.items.size
+  claim is_visible(listing.items[row.position], listing)
+  claim leads_to(row, listing.items[row.position].key())
+
+  row_leads_to_its_items(listing, row, row.position)
+}
+
+pub proof fn one_row_leads_to_each_item<T: Item>(rows: [Row], listing: Listing<T>, at: Size) {
+  require is_whole(rows, listing), at < listing.items.size, is_visible(listing.items[at], listing)
+
+  spec key = listing.items[at].key()
+  claim any row in rows { leads_to(row, key) }
+  claim every j in 0..rows.size {
+    every i in 0..j { not (leads_to(rows[i], key) and leads_to(rows[j], key)) }
+  }
+
+  prove every row in rows {
+    leads_to(row, key) == (listing.name_at(at) == listing.name_at(row.position))
+  } by {
+    row_leads_to_its_items(listing, row, at)
+  }
+}
+
+pub proof fn key_is_entry_and_folder<T: Item>(
+  rows: [Row],
+  listing: Listing<T>,
+  at: Size,
+  deeper: Size,
+) {
+  require is_whole(rows, listing), at < listing.items.size, deeper < listing.items.size
+
+  spec key = listing.items[at].key()
+  spec folder = key + [listing.separator]
+
+  require is_visible(listing.items[at], listing), is_visible(listing.items[deeper], listing)
+  require not key[listing.prefix.size..].has(listing.separator)
+  require listing.items[deeper].key().starts_with(folder)
+
+  claim any row in rows { row.kind is :entry and row.name == key }
+  claim any row in rows { row.kind is :folder and row.name.starts_with(folder) }
+
+  unfold rules.row_name(key, listing.prefix, listing.separator)
+  unfold rules.row_name(listing.key_at(deeper), listing.prefix, listing.separator)
+  prove listing.name_at(at) == key and listing.name_at(deeper) == folder
+  prove every row in rows {
+    (if listing.name_at(row.position) == key { row.kind is :entry and row.name == key })
+      and if listing.name_at(row.position) == folder {
+        row.kind is :folder and row.name.starts_with(folder)
+      }
+  } by {
+    unfold listing.is_row(row)
+    order.name_starts_key(listing.key_at(row.position), listing.prefix, listing.separator)
+  }
+}
