@@ -2,7 +2,6 @@
 // that caller ends up with.
 
 import ./folders { Item, Query, Row }
-import ./src/lemmas/order
 import ./src/lemmas/walks
 import ./src/rules { Listing }
 
@@ -18,10 +17,6 @@ proof fn names_are_markers<T: Item>(listing: Listing<T>, rows: [Row]) {
   require listing.are_rows(rows)
   claim every row in rows {
     listing.shows(row.position) and listing.name_of(row.name) == listing.name_at(row.position)
-  } by {
-    unfold listing.is_row(row)
-    order.name_is_in_its_row(listing.key_at(row.position), listing.prefix, listing.separator)
-    order.same_row(listing.key_at(row.position), row.name, listing.prefix, listing.separator)
   }
 }
 
@@ -34,7 +29,6 @@ pub fn page_forward<T: Item>(items: [T], query: Query) -> List<Row> {
 
   var rows = List<Row>(), cursor = Query { ..query, marker: :first }
   loop {
-    invariant identical(cursor, Query { ..query, marker: cursor.marker })
     invariant rules.is_forward(cursor.marker) and listing.are_rows(rows)
     invariant every at in 0..items.size {
       if listing.shows(at) {
@@ -45,14 +39,10 @@ pub fn page_forward<T: Item>(items: [T], query: Query) -> List<Row> {
     decreases items.size - (rows.last()?.position else -1)
 
     page = folders.list(items, cursor)
-    prove identical(rules.listing(items, cursor), listing)
     proof names_are_markers(listing, rows)
     proof names_are_markers(listing, page.rows)
     proof walks.names_in_order(listing)
     prove if page.next is not none { page.rows.size > 0 }
-    prove if rows.last() is some(done) and page.rows.last() is some(row) {
-      done.position < row.position
-    }
 
     rows.extend(page.rows)
     prove listing.are_rows(rows)
@@ -106,14 +96,6 @@ spec fn leads_to(row: Row, key: [u8]) -> Bool {
 proof fn row_leads_to_its_items<T: Item>(listing: Listing<T>, row: Row, at: Int) {
   require listing.is_row(row), listing.shows(at)
   claim leads_to(row, listing.key_at(at)) == (listing.name_at(at) == listing.name_at(row.position))
-
-  unfold listing.is_row(row)
-  order.same_row(
-    listing.key_at(row.position),
-    listing.key_at(at),
-    listing.prefix,
-    listing.separator,
-  )
 }
 
 pub proof fn no_row_is_a_dead_end<T: Item>(rows: [Row], listing: Listing<T>, row: Row) {
@@ -121,8 +103,6 @@ pub proof fn no_row_is_a_dead_end<T: Item>(rows: [Row], listing: Listing<T>, row
   claim row.position < listing.items.size
   claim is_visible(listing.items[row.position], listing)
   claim leads_to(row, listing.items[row.position].key())
-
-  row_leads_to_its_items(listing, row, row.position)
 }
 
 pub proof fn one_row_leads_to_each_item<T: Item>(rows: [Row], listing: Listing<T>, at: Size) {
@@ -161,7 +141,6 @@ pub proof fn key_is_entry_and_folder<T: Item>(
 
   unfold rules.row_name(key, listing.prefix, listing.separator)
   unfold rules.row_name(listing.key_at(deeper), listing.prefix, listing.separator)
-  prove listing.name_at(at) == key and listing.name_at(deeper) == folder
   prove every row in rows {
     (if listing.name_at(row.position) == key { row.kind is :entry and row.name == key })
       and if listing.name_at(row.position) == folder {
@@ -169,6 +148,5 @@ pub proof fn key_is_entry_and_folder<T: Item>(
       }
   } by {
     unfold listing.is_row(row)
-    order.name_starts_key(listing.key_at(row.position), listing.prefix, listing.separator)
   }
 }

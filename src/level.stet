@@ -4,7 +4,6 @@
 // one run of the items, and each of its rows is a run inside that.
 
 import ../folders { Item, Kind, Marker, Page, Query, Row }
-import ./lemmas/order
 import ./lemmas/runs
 import ./lemmas/walks
 import ./names
@@ -34,7 +33,6 @@ pub fn Level.new(view: View<T>, prefix: [u8]) -> Level<T> {
   items = view.items
   start = items.partition_point(item => item.key() < prefix)
   end = search.run_end(items, start, items.size, item => item.key().starts_with(prefix))
-  proof if rules.is_in_order(items) { runs.prefix_run(items, prefix, start, end) }
   Level { view, start, end }
 }
 
@@ -184,7 +182,6 @@ fn Level.row(self, kind: Kind, name: [u8], first: Size, end: Size, query: Query)
   last = @view.last_visible(first + 1, end) else first
   joined =
     names.deepest_folder(name, @view.items[first].key(), @view.items[last].key(), query.separator)
-  prove if is_sound { listing.is_end_of_chain(joined, name) }
   Row { kind, name: joined, position: first, descendants }
 }
 

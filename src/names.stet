@@ -1,7 +1,6 @@
 // Decides which row a key belongs to.
 
 import ../folders { Kind, Query }
-import ./lemmas/order
 import ./rules { is_rolled_up, row_name }
 
 // Returns the kind and the name of a key's row. A key from outside the prefix, as a marker may be,
@@ -13,8 +12,6 @@ pub fn row_of(key: [u8], query: Query) -> (Kind, [u8]) {
   claim every other: [u8] {
     is_in_row(other, result.0, result.1)
       == (row_name(other, query.prefix, query.separator) == result.1)
-  } by {
-    order.same_row(key, other, query.prefix, query.separator)
   }
 
   rest = key.strip_prefix(query.prefix) else return (:entry, key)

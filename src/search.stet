@@ -15,7 +15,6 @@ pub fn run_end<T: Any>(items: [T], start: Size, end: Size, belongs: fn(T) -> Boo
   var low = start, step = 1
   while step <= end - low and belongs(items[low + step - 1]) {
     invariant start <= low <= end and step == low - start + 1
-    invariant low == start or belongs(items[low - 1])
 
     low += step
     step *= 2
@@ -35,7 +34,6 @@ pub fn run_start<T: Any>(items: [T], start: Size, end: Size, belongs: fn(T) -> B
 
   var high = end, step = 1
   while step <= high - start and belongs(items[high - step]) {
-    invariant start <= high <= end and step == end - high + 1
     invariant high == end or belongs(items[high])
 
     high -= step

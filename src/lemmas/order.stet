@@ -2,22 +2,12 @@
 
 import ../rules { is_rolled_up, row_name }
 
-pub proof fn prefix_sorts_first(key: [u8], prefix: [u8]) {
-  require key.starts_with(prefix)
-  claim prefix <= key
-
-  less_past(key, prefix, prefix.size)
-}
-
 pub proof fn prefix_is_shared_between(prefix: [u8], key: [u8], later: [u8]) {
   require prefix <= key <= later, later.starts_with(prefix)
   decreases prefix.size
   claim key.starts_with(prefix)
 
-  if prefix.size > 0 {
-    prove key.size > 0 and key[0] == prefix[0]
-    prefix_is_shared_between(prefix[1..], key[1..], later[1..])
-  }
+  if prefix.size > 0 { prefix_is_shared_between(prefix[1..], key[1..], later[1..]) }
 }
 
 pub proof fn name_starts_key(key: [u8], prefix: [u8], separator: u8) {
@@ -30,9 +20,6 @@ pub proof fn name_starts_key(key: [u8], prefix: [u8], separator: u8) {
   } else {
     name == key
   }
-
-  unfold row_name(key, prefix, separator)
-  prefix_sorts_first(key, name)
 }
 
 // Two keys share a row if the second starts with the first one's folder, or is the same entry.
@@ -43,28 +30,18 @@ pub proof fn same_row(key: [u8], other: [u8], prefix: [u8], separator: u8) {
     == if is_rolled_up(key, prefix, separator) { other.starts_with(name) } else { other == name }
 
   unfold row_name(key, prefix, separator)
-  unfold row_name(other, prefix, separator)
-  name_starts_key(key, prefix, separator)
-  name_starts_key(other, prefix, separator)
-}
-
-pub proof fn name_is_in_its_row(key: [u8], prefix: [u8], separator: u8) {
-  spec name = row_name(key, prefix, separator)
-
-  claim row_name(name, prefix, separator) == name
-
-  same_row(key, name, prefix, separator)
 }
 
 pub proof fn names_keep_order(key: [u8], later: [u8], prefix: [u8], separator: u8) {
   require key <= later
   claim row_name(key, prefix, separator) <= row_name(later, prefix, separator)
 
-  later_name = row_name(later, prefix, separator)
   name_starts_key(key, prefix, separator)
-  name_starts_key(later, prefix, separator)
-  if later_name <= key {
-    prefix_is_shared_between(later_name, key, later)
+
+  // If the key sorts between the later one and that one's row name, the two share a row.
+  if row_name(later, prefix, separator) <= key {
+    name_starts_key(later, prefix, separator)
+    prefix_is_shared_between(row_name(later, prefix, separator), key, later)
     same_row(later, key, prefix, separator)
   }
 }

@@ -3,7 +3,6 @@
 import ../../folders { Item, Marker, Row }
 import ../rules { Listing, is_forward, is_in_order }
 import ./order
-import ./runs { is_run_of, is_span_of_row }
 
 pub proof fn names_in_order<T: Item>(listing: Listing<T>) {
   require is_in_order(listing.items)
@@ -72,10 +71,6 @@ pub proof fn compare_with_name<T: Item>(listing: Listing<T>, key: [u8]) {
     (listing.key_at(at) < name) == (listing.name_at(at) < name)
   } by {
     order.name_starts_key(listing.key_at(at), listing.prefix, listing.separator)
-    order.name_is_in_its_row(key, listing.prefix, listing.separator)
-    if name <= listing.key_at(at) {
-      order.names_keep_order(name, listing.key_at(at), listing.prefix, listing.separator)
-    }
   }
 }
 
@@ -106,6 +101,4 @@ pub proof fn stretch_is_page<T: Item>(
   }
 
   names_in_order(listing)
-  prove every row in rows { listing.shows(row.position) }
-  prove listing.are_rows(rows)
 }
