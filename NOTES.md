@@ -12,7 +12,7 @@
 4. A page is full unless it's the last one that way, and it offers another page exactly when there's more to see.
 5. A folder's count is the number of visible items beneath it, at any depth.
 6. Joining a chain of folders never takes me past anything that I could have seen.
-7. A huge folder doesn't slow down the listing that it's in: the items beneath it are leapt over, and not read.
+7. A huge folder doesn't slow down the listing that it's in: the items beneath it are leapt over, and not read. Only hiding deleted items without an Index reads more (see README.md).
 
 ## Other rules
 - A prefix needn't end with the separator. "a/c" lists the entry "a/cat" and the folder "a/c/", but nothing inside that folder.

@@ -42,9 +42,23 @@ A `Page` has its `rows` in order of name, and the markers `previous` and `next`,
 | On a million keys, on one core | Time |
 |-|-:|
 | A page of 10 folders, each of 100,000 items | 2 µs |
-| The same with counts, if deleted items are hidden | 4 ms, or 2 µs by an Index |
+| The same with counts, where nearly all items are deleted and hidden | 4 ms, or 2 µs by an Index |
 | Building an Index | 15 ms |
 | Paging through a million entries, 1,000 at a time | 19 ms forward, 27 ms backward |
 
-## What's tested
-Pages are compared with those of a slow, plain version, on generated stores and on every store that can be made of seven awkward keys. test/million.stet checks answers and speed on a million keys.
+## What's proved
+For any type of item, any query and any list that's sorted by its keys' bytes:
+- Paging through an unchanged list, forward or backward, comes to an end and yields each entry and each folder exactly once, in order. Exactly one row leads to each visible item under the prefix.
+- Every row leads to a visible item, so a folder appears only if it holds one.
+- A visible key such as "a" is an entry, and if "a/b" is visible too, there's also a folder for it.
+- A page has the rows nearest to its marker, whatever the marker is. It's full unless the rows run out, and has a `previous` or a `next` exactly when there are more rows that way.
+- A folder's count is the number of visible items beneath it.
+- A joined folder is the deepest one that holds all the visible items of the folder that it stands for.
+
+Each page of an Index is proved to follow the same rules. `check_order` and `Index.new` succeed exactly when the keys are sorted. Even on a list that isn't, a listing ends and doesn't panic, provided that your own `key` and `is_deleted` return. src/rules.stet defines a right page, and proved.stet has the claims about paging.
+
+## What's only tested
+- That a listing leaps. The searches' reads are counted, and test/million.stet compares a page's time with that of reading a million items.
+- Which position an `OutOfOrder` failure reports, and that `into_items` gives the same items back.
+
+Pages are also compared with those of a slow, plain version, on generated stores and on every store that can be made of seven awkward keys.
