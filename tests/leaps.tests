@@ -1,0 +1,124 @@
+// Checks that every kind of listing leaps. In a test, a limit on CPU time is measured in calls and
+// loop passes and not by a clock, so these give the same answer on any machine. They see a walk
+// over an Index's tally as well as one over the items.
+
+import folders { Index, Marker, Query }
+import sim
+import tasks
+import ./plain { Object }
+
+const run_size = 20_000
+
+// This is about four times what the costliest page below needs, and a tenth of a pass over one run.
+// The limit on memory is for a copy of a run, which needn't count as a loop.
+const page_limits = tasks.Limits { cpu: :total(15us), memory: 64 << 10 }
+
+// A run's keys are made by putting each item's number in place of the #.
+data Run { pattern: Text, deleted: Bool = false }
+
+// Each thing that a listing has to get past, in order of key.
+const runs: List<Run> = [
+  Run { pattern: "a/#" },
+  Run { pattern: "m/a#", deleted: true },
+  Run { pattern: "m/chain/of/folders/#" },
+  Run { pattern: "m/entry#" },
+  Run { pattern: "m/folder#/item" },
+  Run { pattern: "m/gone/#", deleted: true },
+  Run { pattern: "m/gone#/item", deleted: true },
+  Run { pattern: "m/mixed/a/#", deleted: true },
+  Run { pattern: "m/mixed/b/#" },
+  Run { pattern: "m/mixed/c/#", deleted: true },
+  Run { pattern: "m/repeated", deleted: true },
+  Run { pattern: "m/repeated" },
+  Run { pattern: "m/z#", deleted: true },
+  Run { pattern: "z/#" },
+]
+
+// These include a prefix that ends inside a part, one with nothing to show, and one with no keys.
+const prefixes: List<Text> = ["", "m/", "m/mixed/", "z/", "m/entry1", "m/gone", "n/"]
+
+fn Run.key(self, number: Int) -> List<u8> { @pattern.replace("#", number.zero_pad(5)).into_bytes() }
+
+fn store_of(parts: [Run]) -> List<Object> {
+  parts.flat_map(run => {
+    List.filled_by(run_size, number => Object { key: run.key(number), deleted: run.deleted })
+  })
+}
+
+// Both ends of the list, and both ways from the start, the middle and the end of each run.
+fn markers() -> List<Marker> {
+  var all = [Marker.first, Marker.last].list()
+  for run in runs {
+    for number in [0, run_size / 2, run_size - 1] {
+      all.push(:after(run.key(number)))
+      all.push(:before(run.key(number)))
+    }
+  }
+
+  all
+}
+
+fn is_quick(work: concurrent fn()) -> Bool {
+  tasks.isolated(limits: page_limits, work) catch tasks.StopReport(_) { return false }
+  true
+}
+
+fn expect_leaps_everywhere(options: Query, list_page: concurrent fn(Query)) {
+  for prefix in prefixes {
+    for marker in markers() {
+      query = Query { ..options, prefix, marker }
+      expect is_quick(() => list_page(query))
+    }
+  }
+}
+
+fn each_query(hide_deleted: Bool, count_descendants: Bool) -> Query {
+  Query { page_size: 3, hide_deleted, count_descendants, join_chains: each(false, true) }
+}
+
+test "an index leaps, whatever the query" {
+  index = Index.new(store_of(runs))
+  options = each_query(hide_deleted: each(false, true), count_descendants: each(false, true))
+  expect_leaps_everywhere(options, query => { _ = index.list(query) })
+}
+
+test "a list that hides nothing leaps, whatever else the query asks" {
+  store = store_of(runs)
+  options = each_query(hide_deleted: false, count_descendants: each(false, true))
+  expect_leaps_everywhere(options, query => { _ = folders.list(store, query) })
+}
+
+test "a list that hides a few deleted items still leaps over the live ones" {
+  var store = store_of(runs)
+  for position, edit object in store { object.deleted = position % 100 is 0 | 99 }
+  options = each_query(hide_deleted: true, count_descendants: false)
+  expect_leaps_everywhere(options, query => { _ = folders.list(store, query) })
+}
+
+test "a list doesn't read the deleted items that are out of its way" {
+  store = store_of([
+    Run { pattern: "a/a#" },
+    Run { pattern: "a/b/#", deleted: true },
+    Run { pattern: "a/c#" },
+    Run { pattern: "b/#", deleted: true },
+    Run { pattern: "c/#" },
+    Run { pattern: "d/#", deleted: true },
+  ])
+
+  // They're in the middle of a folder, past the page's neighbor, or on both sides of the prefix.
+  query = each(
+    Query { page_size: 1, prefix: "a", marker: each(Marker.first, Marker.last), join_chains: true },
+    Query { page_size: 3, prefix: "a/", marker: each(Marker.first, Marker.last) },
+    Query { page_size: 3, prefix: "c", marker: each(Marker.first, Marker.last) },
+  )
+
+  expect is_quick(() => { _ = folders.list(store, query) })
+}
+
+// Without this, a change in how work is counted could leave the others with nothing to catch.
+test "the limits stop even the cheapest pass over one run, or a copy of it" {
+  sim.allow_panics(2)
+  numbers = List.filled(run_size, 0)
+  expect not is_quick(() => { _ = numbers.find_where(number => number > 0) })
+  expect not is_quick(() => { _ = copy numbers })
+}
