@@ -9,6 +9,10 @@ const store_size = 1_000_000
 // that leaps is hundreds of times as fast, which leaves room for a busy machine.
 const least_speedup = 10
 
+// Paging by 1,000 takes about as long as listing everything at once, and about 200 times as long
+// if each page reads its way to the marker.
+const most_paging_slowdown = 20
+
 data Object { key: Text, deleted: Bool = false }
 
 Object is Item {
@@ -68,6 +72,16 @@ fn try_large_folders() {
     query = Query { page_size: 100, count_descendants: true, hide_deleted: false }
     has_counts(folders.list(store, query), 10, 100_000)
   })
+
+  confirm_leaps("opening the last folder", full_pass, () => {
+    rows = folders.list(store, Query { prefix: "user9/", page_size: 100 }).rows
+    rows.size == 1 and rows[0].name == "user9/photos/"
+  })
+
+  confirm_leaps("resuming at the last folder", full_pass, () => {
+    rows = folders.list(store, Query { page_size: 100, marker: :after("user8/".bytes) }).rows
+    rows.size == 1 and rows[0].name == "user9/"
+  })
 }
 
 // Every other folder has just one live item, in its middle, and the rest have none.
@@ -87,6 +101,11 @@ fn try_deleted_items() {
     full_pass,
     () => has_counts(index.list(query), 5, 1),
   )
+
+  confirm_leaps("the same, backward and without counts", full_pass, () => {
+    rows = index.list(Query { page_size: 100, marker: :before("user9/".bytes) }).rows
+    rows.map(row => row.position) == [50_000, 250_000, 450_000, 650_000, 850_000]
+  })
 }
 
 fn pages_forward_in_order(store: [Object], page_size: PageSize) -> Bool {
@@ -117,9 +136,11 @@ fn pages_backward_in_order(store: [Object], page_size: PageSize) -> Bool {
 
 fn try_one_flat_folder() {
   store = List.filled_by(store_size, number => Object { key: "{number.zero_pad(7)}.jpg" })
-  _ = time("all entries, forward by 1,000", () => pages_forward_in_order(store, 1000))
-  _ = time("all entries, backward by 1,000", () => pages_backward_in_order(store, 1000))
-  _ = time("all entries, on one page", () => pages_forward_in_order(store, Int.max_value()))
+  at_once = time("all entries, on one page", () => pages_forward_in_order(store, Int.max_value()))
+  forward = time("all entries, forward by 1,000", () => pages_forward_in_order(store, 1000))
+  confirm(forward < at_once * most_paging_slowdown, "paging forward was too slow")
+  backward = time("all entries, backward by 1,000", () => pages_backward_in_order(store, 1000))
+  confirm(backward < at_once * most_paging_slowdown, "paging backward was too slow")
 }
 
 fn main() {
