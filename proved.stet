@@ -1,7 +1,7 @@
 // This file is only here for its proofs. It pages through a list as a caller would, and claims what
 // that caller ends up with.
 
-import ./folders { Item, Query, Row }
+import ./folders { Index, Item, Page, Query, Row }
 import ./src/lemmas/walks
 import ./src/rules { Listing }
 
@@ -79,7 +79,7 @@ pub fn page_backward<T: Item>(items: [T], query: Query) -> List<Row> {
   }
 }
 
-// The rest say what a user would notice, in terms of only the keys and the rows, so that a mistake
+// The next claims say what a user would notice, in terms of only the keys and the rows, so that a mistake
 // in rules.stet would show.
 
 spec fn is_visible<T: Item>(item: T, listing: Listing<T>) -> Bool {
@@ -149,4 +149,27 @@ pub proof fn key_is_entry_and_folder<T: Item>(
   } by {
     unfold listing.is_row(row)
   }
+}
+
+// A claim about calls has to name the code that answers them, so the next two use this type.
+pub data Sample { key: List<u8>, deleted: Bool }
+
+pub Sample is Item {
+  fn key(self) -> [u8] { @key }
+  fn is_deleted(self) -> Bool { @deleted }
+}
+
+// An Index hides and counts by its tally alone, so it can't be reading past deleted items.
+pub fn index_never_asks_what_is_deleted(index: Index<Sample>, query: Query) -> Page {
+  from index
+  claim Sample.is_deleted never called
+
+  index.list(query)
+}
+
+pub fn list_asks_only_to_hide(items: [Sample], query: Query) -> Page {
+  from items
+  claim if not query.hide_deleted { Sample.is_deleted never called }
+
+  folders.list(items, query)
 }
