@@ -96,6 +96,7 @@ OutOfOrder is Shown {
 // bytes, which puts "a.txt" before "a/b".
 pub fn check_order<T: Item>(items: [T]) fails OutOfOrder {
   claim succeeds == rules.is_in_order(items)
+  claim if fails OutOfOrder { position } { rules.is_first_out_of_order(items, position) }
 
   for position in 1..items.size {
     if items[position].key() < items[position - 1].key() { fail OutOfOrder { position } }
@@ -111,6 +112,7 @@ pub type Index<T: Item + Owned> { pub readonly items: List<T>, live_before: List
 // Reads every item once.
 pub fn Index.new(take items: List<T>) -> Index<T> fails OutOfOrder {
   claim succeeds == rules.is_in_order(old items)
+  claim if fails OutOfOrder { position } { rules.is_first_out_of_order(old items, position) }
   claim if succeeds { identical(result.items, old items) }
 
   check_order(items)
@@ -129,4 +131,8 @@ pub fn Index.list(self, query: Query) -> Page {
 }
 
 // Gives the items back, so that they can be changed.
-pub fn Index.into_items(take self) -> List<T> { take @items }
+pub fn Index.into_items(take self) -> List<T> {
+  claim identical(result, old @items)
+
+  take @items
+}

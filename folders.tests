@@ -194,6 +194,10 @@ test "the first key that's out of byte order is reported" {
   check_order(List<Text>())
 }
 
+test "the failure says which item is out of order" {
+  expect "{OutOfOrder { position: 2 }}" == "the key of item 2 sorts before the one that it follows"
+}
+
 test "an index refuses a list that's out of order" {
   expect Index.new(files(["b", "a"])) fails OutOfOrder { position: 1 }
 }

@@ -79,8 +79,8 @@ pub fn page_backward<T: Item>(items: [T], query: Query) -> List<Row> {
   }
 }
 
-// The next claims say what a user would notice, in terms of only the keys and the rows, so that a mistake
-// in rules.stet would show.
+// The next claims say what a user would notice, in terms of only the keys and the rows, so that a
+// mistake in rules.stet would show.
 
 spec fn is_visible<T: Item>(item: T, listing: Listing<T>) -> Bool {
   item.key().starts_with(listing.prefix) and not (listing.hide_deleted and item.is_deleted())

@@ -9,6 +9,10 @@ pub spec fn is_in_order<T: Item>(items: [T]) -> Bool {
   }
 }
 
+pub spec fn is_first_out_of_order<T: Item>(items: [T], at: Int) -> Bool {
+  0 < at < items.size and is_in_order(items[..at]) and items[at].key() < items[at - 1].key()
+}
+
 // Whether a key is inside a folder under the prefix, rather than directly under it.
 pub spec fn is_rolled_up(key: [u8], prefix: [u8], separator: u8) -> Bool {
   key.starts_with(prefix) and any at in prefix.size..key.size { key[at] == separator }
