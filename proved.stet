@@ -2,6 +2,7 @@
 // that caller ends up with.
 
 import ./folders { Index, Item, Page, Query, Row }
+import ./src/lemmas/order
 import ./src/lemmas/walks
 import ./src/rules { Listing }
 
@@ -119,6 +120,35 @@ pub proof fn one_row_leads_to_each_item<T: Item>(rows: [Row], listing: Listing<T
   } by {
     row_leads_to_its_items(listing, row, at)
   }
+}
+
+// The order that's claimed above is that of the unjoined names. This is of those that a user sees.
+pub proof fn names_ascend<T: Item>(rows: [Row], listing: Listing<T>, i: Size, j: Size) {
+  require listing.are_rows(rows), i < j < rows.size
+  claim rows[i].name < rows[j].name
+
+  names_are_markers(listing, rows)
+  if rows[j].name <= rows[i].name {
+    order.names_keep_order(rows[j].name, rows[i].name, listing.prefix, listing.separator)
+  }
+}
+
+// A folder's count is of what a user would find under its name, even if it was joined.
+pub proof fn count_is_of_what_it_leads_to<T: Item>(listing: Listing<T>, row: Row) {
+  require listing.is_row(row), listing.count_descendants, row.kind is :folder
+  claim row.descendants is some(count)
+    and count
+      == listing.items.count(item => is_visible(item, listing) and leads_to(row, item.key()))
+}
+
+// Opening a folder that was listed never gives an empty page.
+pub fn open_folder<T: Item>(items: [T], query: Query, row: Row) -> Page {
+  from items
+  proved require rules.is_in_order(items)
+  proved require rules.listing(items, query).is_row(row) and row.kind is :folder
+  claim result.rows.size > 0
+
+  folders.list(items, Query { ..query, prefix: row.name, marker: :first })
 }
 
 pub proof fn key_is_entry_and_folder<T: Item>(
