@@ -3,6 +3,7 @@
 
 import ./folders { Index, Item, Page, Query, Row }
 import ./src/lemmas/order
+import ./src/lemmas/pages
 import ./src/lemmas/walks
 import ./src/rules { Listing }
 
@@ -78,6 +79,13 @@ pub fn page_backward<T: Item>(items: [T], query: Query) -> List<Row> {
     prove listing.are_rows(rows)
     cursor.marker = page.previous else return rows
   }
+}
+
+// This also shows that rules.stet leaves nothing about a page open.
+pub proof fn index_gives_the_same_page<T: Item + Owned>(index: Index<T>, query: Query) {
+  claim index.list(query) == folders.list(index.items, query)
+
+  pages.only_one_page(index.list(query), folders.list(index.items, query), index.items, query)
 }
 
 // The next claims say what a user would notice, in terms of only the keys and the rows, so that a
