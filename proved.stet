@@ -44,10 +44,11 @@ pub fn page_forward<T: Item>(items: [T], query: Query) -> List<Row> {
     proof names_are_markers(listing, rows)
     proof names_are_markers(listing, page.rows)
     proof walks.names_in_order(listing)
+
+    // A page that offers another isn't empty, so the paging moves on.
     prove if page.next is not none { page.rows.size > 0 }
 
     rows.extend(page.rows)
-    prove listing.are_rows(rows)
     cursor.marker = page.next else return rows
   }
 }
@@ -184,8 +185,6 @@ pub proof fn key_is_entry_and_folder<T: Item>(
       and if listing.name_at(row.position) == folder {
         row.kind is :folder and row.name.starts_with(folder)
       }
-  } by {
-    unfold listing.is_row(row)
   }
 }
 

@@ -80,6 +80,7 @@ fn Level.locate(self, marker: [u8], query: Query) -> (Size, Size) {
     }
   }
 
+  // The rows' names are in order too, so a search among the keys finds the marker's row.
   proof if @answers(query) { walks.names_in_order(listing) }
   proof walks.compare_with_name(listing, marker)
   (kind, name) = names.row_of(marker, query)

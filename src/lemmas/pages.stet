@@ -7,9 +7,6 @@ proof fn only_one_row<T: Item>(listing: Listing<T>, row: Row, other: Row) {
   require listing.is_row(row), listing.is_row(other)
   require listing.name_at(row.position) == listing.name_at(other.position)
   claim row == other
-
-  unfold listing.is_row(row)
-  unfold listing.is_row(other)
 }
 
 // The position in a page of the row that's `step` rows away from the marker.
@@ -64,6 +61,4 @@ pub proof fn only_one_page<T: Item>(page: Page, other: Page, items: [T], query: 
     prove page.rows[place(page.rows, query.marker, step)]
       == other.rows[place(other.rows, query.marker, step)]
   }
-
-  prove page.rows == other.rows
 }
