@@ -49,16 +49,23 @@ A `Page` has its `rows` in order of name, and the markers `previous` and `next`,
 ## What's proved
 For any type of item, any query and any list that's sorted by its keys' bytes:
 - Paging through an unchanged list, forward or backward, comes to an end and yields each entry and each folder exactly once, in order. Exactly one row leads to each visible item under the prefix.
-- Every row leads to a visible item, so a folder appears only if it holds one.
+- Every row leads to a visible item, so a folder appears only if it holds one, and its first page is never empty.
 - A visible key such as "a" is an entry, and if "a/b" is visible too, there's also a folder for it.
 - A page has the rows nearest to its marker, whatever the marker is. It's full unless the rows run out, and has a `previous` or a `next` exactly when there are more rows that way.
-- A folder's count is the number of visible items beneath it.
+- A folder's count is the number of visible items beneath it, even if it was joined.
 - A joined folder is the deepest one that holds all the visible items of the folder that it stands for.
 
-Each page of an Index is proved to follow the same rules. `check_order` and `Index.new` succeed exactly when the keys are sorted. Even on a list that isn't, a listing ends and doesn't panic, provided that your own `key` and `is_deleted` return. src/rules.stet defines a right page, and proved.stet has the claims about paging.
+An Index is proved to give exactly the page that `list` does, and `into_items` to give the same items back. `check_order` and `Index.new` succeed exactly when the keys are sorted, and otherwise report the first one that's out of order. Even on a list that isn't sorted, a listing ends and doesn't panic.
+
+Of leaping, just this is proved, for one sample type of item: `index.list` never calls `is_deleted`, and nor does `list` when it hides nothing.
+
+The proofs take an item's `key` and `is_deleted` as given, and suppose that they return. They cover `list` only if you keep the list sorted, which it doesn't check. src/rules.stet defines a right page, and proved.stet has the claims about paging.
 
 ## What's only tested
-- That a listing leaps. The searches' reads are counted, and test/million.stet compares a page's time with that of reading a million items.
-- Which position an `OutOfOrder` failure reports, and that `into_items` gives the same items back.
+- That a listing leaps. A proof of its cost would need every `Item` to promise what its `key` costs.
+  - tests/leaps.tests limits a page to less than a tenth of the steps that it takes to pass over one run of 20,000 items. It tries large folders, long runs of entries, repeated keys and deleted items, with each option and kind of marker and with seven prefixes, by `list` and by an Index.
+  - test/million.stet times pages, and paging from end to end, on a million keys.
+  - src/search.tests counts the searches' reads.
+- That a Text's or a Str's key is its bytes, a `Query`'s defaults, and the wording of `OutOfOrder`.
 
 Pages are also compared with those of a slow, plain version, on generated stores and on every store that can be made of seven awkward keys.
