@@ -1,6 +1,7 @@
 #!/bin/sh
-# Adds the package to a new project, as a user would, and releases and runs README.md's example.
+# Adds the package to a new project, as a user would, and releases and runs two programs there.
 # The tests and the demo can't show that this works, since they're part of the package's project.
+# An importer's release proves `must not panic` again, for its own items and with fewer claims.
 set -eu
 
 package=$PWD
@@ -12,12 +13,47 @@ stet new . tool empty
 rm -f src/main.tests
 stet add "$package" local/folders
 
+# The first is README.md's example.
 sed -n '/^```stet$/,/^```$/p' "$package/README.md" | sed '/^```/d' > src/main.stet
+
+# The second calls every public function, with a type of its own, and allows no panic anywhere.
+mkdir src/strict
+cat > src/strict/main.stet <<'END'
+must not panic
+
+import local/folders { Index, Item, Page, Query }
+
+data File { path: Text, deleted: Bool = false }
+
+File is Item {
+  fn key(self) -> [u8] { @path.bytes }
+  fn is_deleted(self) -> Bool { @deleted }
+}
+
+fn print(page: Page) {
+  for row in page.rows { Console.print("{row.name.utf8_lossy()} {row.descendants else 0}") }
+}
+
+fn main() {
+  files = [File { path: "a/a", deleted: true }, File { path: "a/b/c" }].list()
+  query = Query { page_size: 3, count_descendants: true, join_chains: true }
+  print(folders.list(files, query))
+
+  index = Index.new(files)
+  print(index.list(query))
+  folders.check_order(index.into_items().reversed()) catch e { Console.print("{e}") }
+}
+END
+
 stet release
 out/main > printed
+out/strict >> printed
 diff - printed <<'END'
 entry a
 folder a/
 folder b/
 entry z
+a/b/ 1
+a/b/ 1
+the key of item 1 sorts before the one that it follows
 END
