@@ -5,11 +5,13 @@
 
 pub module
 
+// An importer's release proves this again, from only types, contracts and short claims. So each
+// bound that a guard needs is stated by itself, even where a longer claim implies it.
 must not panic
 
 import ./src/level { Level }
 import ./src/rules
-import ./src/view { Hiding, View }
+import ./src/view { Hiding, Tally, View }
 
 // What the package needs to know about one of the caller's items.
 pub trait Item {
@@ -106,7 +108,8 @@ pub fn check_order<T: Item>(items: [T]) fails OutOfOrder {
 // A list that's known to be in order, with a running count of the items that aren't deleted. It
 // suits a list that's browsed more often than it changes. It owns the items, so that the counts
 // can't go stale.
-pub type Index<T: Item + Owned> { pub readonly items: List<T>, live_before: List<Size> }
+pub type Index<T: Item + Owned> { pub readonly items: List<T>, live_before: Tally }
+  where live_before.size == items.size + 1
   claim rules.is_in_order(@items) and view.is_tally(@live_before, @items)
 
 // Reads every item once.

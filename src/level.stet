@@ -189,6 +189,7 @@ fn Level.row(self, kind: Kind, name: [u8], first: Size, end: Size, query: Query)
 // Leaps forward over what's left of a row.
 fn Level.row_end(self, at: Size, kind: Kind, name: [u8]) -> Size {
   require at <= @end
+  claim at <= result <= @end
 
   search.run_end(@view.items, at, @end, item => names.is_in_row(item.key(), kind, name))
 }
@@ -196,6 +197,7 @@ fn Level.row_end(self, at: Size, kind: Kind, name: [u8]) -> Size {
 // Leaps backward over what's left of a row.
 fn Level.row_start(self, at: Size, kind: Kind, name: [u8]) -> Size {
   require @start <= at <= @end
+  claim @start <= result <= at
 
   search.run_start(@view.items, @start, at, item => names.is_in_row(item.key(), kind, name))
 }

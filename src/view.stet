@@ -3,10 +3,19 @@
 import ../folders { Item }
 import ./search
 
-// Whether deleted items are hidden, and how they're found. A tally is what `tally` returns.
-pub type Hiding = nothing | by_reading | by_tally([Size])
+// What `tally` returns. Its order is stated here and not on View, because a test or `stet run`
+// tests a `where` each time that a value is built, and a View is built for every page.
+pub type Tally = List<Size> where it.is_sorted()
+
+// Whether deleted items are hidden, and how they're found.
+pub type Hiding = nothing | by_reading | by_tally(read Tally)
+
+pub fn Hiding.fits(self, item_count: Size) -> Bool {
+  if self is :by_tally(live_before) { live_before.size == item_count + 1 } else { true }
+}
 
 pub type View<T: Item> { pub readonly items: [T], pub readonly hiding: Hiding }
+  where hiding.fits(items.size)
   claim if @hiding is :by_tally(live_before) { is_tally(live_before, @items) }
 
 pub spec fn View.shows(self, at: Int) -> Bool {
@@ -20,6 +29,7 @@ pub spec fn is_tally<T: Item>(live_before: [Size], items: [T]) -> Bool {
 }
 
 pub fn View.new(items: [T], hiding: Hiding) -> View<T> {
+  require hiding.fits(items.size)
   proved require if hiding is :by_tally(live_before) { is_tally(live_before, items) }
 
   View { items, hiding }
@@ -27,7 +37,7 @@ pub fn View.new(items: [T], hiding: Hiding) -> View<T> {
 
 // Returns how many items that aren't deleted come before each position, and then their total. It
 // stays level across a run of deleted items, so a search can leap over those.
-pub fn tally<T: Item>(items: [T]) -> List<Size> {
+pub fn tally<T: Item>(items: [T]) -> Tally {
   claim is_tally(result, items)
 
   var live_before = List<Size>(), live: Size = 0
@@ -46,7 +56,8 @@ pub fn tally<T: Item>(items: [T]) -> List<Size> {
 // Returns the position of the first visible item in start..end.
 pub fn View.first_visible(self, start: Size, end: Size) -> Size? {
   require start <= end <= @items.size
-  claim if result is some(first) { start <= first < end and @shows(first) }
+  claim if result is some(first) { start <= first < end }
+  claim if result is some(first) { @shows(first) }
   claim every at in start..(result else end) { not @shows(at) }
 
   if start == end { return none }
@@ -64,7 +75,8 @@ pub fn View.first_visible(self, start: Size, end: Size) -> Size? {
 // Returns the position of the last visible item in start..end.
 pub fn View.last_visible(self, start: Size, end: Size) -> Size? {
   require start <= end <= @items.size
-  claim if result is some(last) { start <= last < end and @shows(last) }
+  claim if result is some(last) { start <= last < end }
+  claim if result is some(last) { @shows(last) }
   claim every at in start..end {
     if @shows(at) { result is some(last) and at <= last }
   }
