@@ -2,8 +2,10 @@
 
 ## Open questions about the spec
 - **Is "a/" a key that "appears both as an entry and as a folder"?** Beside "a/b", the key "a" is an entry next to the folder "a/". The key "a/" is taken to be inside the folder "a/", as in S3, so it's an entry one level down, and no page has two rows with one name.
-- **May two items have the same key?** They may. They make one entry, which is visible if any of them is, since a marker couldn't resume between two rows with one name.
-- **What is a "separator symbol"?** It's taken to be one byte, of any value. Keys are bytes, and are sorted as bytes.
+- **May two items have the same key?** They may. They make one entry, which is visible if any of them is, since a marker couldn't resume between two rows with one name. So a deleted copy doesn't hide a live one, as a tombstone in a versioned store would, and a folder with three copies of one key counts 3 but opens to one entry.
+- **What is a "separator symbol"?** It's taken to be one byte, of any value. Keys are bytes, and are sorted as bytes. So "::" or "§" can't be the separator.
+- **Should `list` refuse keys that it sees are out of order?** It trusts the caller, since the spec says that they're sorted. Paging by 2 through "a/b", "a.txt" and "b", which are sorted part by part, gives the first page forever. It could fail with `OutOfOrder` when the rows that it reads don't ascend, but then every call could fail, and it would still miss disorder that it leaps over.
+- **Must a count leap without an Index?** With the default `hide_deleted`, it reads the whole folder, even if nothing is deleted, which takes about 1 ms for a million items. The alternatives are to hide only on request, or to offer counts only by an Index.
 
 ## Rules that must always hold
 1. When I page through a list that hasn't changed, in either direction, I see each entry and each folder exactly once, in order.

@@ -20,7 +20,7 @@ fn main() {
 ```
 That prints `entry a`, `folder a/`, `folder b/` and `entry z`.
 
-**The keys have to be sorted by their bytes,** as `sort` sorts a list of Texts. That puts "a.txt" before "a/b", which sorting part by part doesn't. `list` can't test this without reading every key, and may miss or repeat rows if it's not so. Call `check_order` once if you aren't sure.
+**The keys have to be sorted by their bytes,** as `sort` sorts a list of Texts. That puts "a.txt" before "a/b", which sorting part by part doesn't. `list` can't test this without reading every key. If it's not so, rows may be missed or repeated, and a loop like the one above may never end. Call `check_order` once if you aren't sure.
 
 Items can be Texts, Strs, or your own type with a line for the trait `Item`, which gives its key as bytes and may say that it's deleted. demo/main.stet is a program that does that.
 
@@ -36,8 +36,10 @@ Items can be Texts, Strs, or your own type with a line for the trait `Item`, whi
 
 A `Page` has its `rows` in order of name, and the markers `previous` and `next`, each of which is none if there's nothing more that way. A marker holds a name and not a position, so it still works after the list has changed. A `Row` has a `kind` (`:entry` or `:folder`), a full `name`, the `position` of its first visible item in your list, and its `descendants`.
 
-## Many deleted items
-`list` needs no setup, so it suits a list that keeps changing. But it reads past each deleted item that it meets, and a count that leaves them out reads the whole folder. If that matters, `index = folders.Index.new(items)` checks the order and tallies the deleted items once, at 8 bytes an item. `index.list(query)` then gives the same pages, and always leaps. `index.items` reads the items, and `index.into_items()` gives them back.
+## Counts and deleted items
+`list` needs no setup, so it suits a list that keeps changing. But while `hide_deleted` is true, as it is by default, it reads past each deleted item that it meets, and a count reads the whole folder, even if nothing in it is deleted. If you never delete items, set `hide_deleted: false`, and counts leap too.
+
+Otherwise, `index = folders.Index.new(items)` checks the order and tallies the deleted items once, at 8 bytes an item. It keeps the items, so they can be Texts but not Strs. `index.list(query)` then gives the same pages, and always leaps. `index.items` reads the items, and `index.into_items()` gives them back.
 
 | On a million keys, on one core | Time |
 |-|-:|
@@ -55,7 +57,7 @@ For any type of item, any query and any list that's sorted by its keys' bytes:
 - A folder's count is the number of visible items beneath it, even if it was joined.
 - A joined folder is the deepest one that holds all the visible items of the folder that it stands for.
 
-An Index is proved to give exactly the page that `list` does, and `into_items` to give the same items back. `check_order` and `Index.new` succeed exactly when the keys are sorted, and otherwise report the first one that's out of order. Even on a list that isn't sorted, a listing ends and doesn't panic.
+An Index is proved to give exactly the page that `list` does, and `into_items` to give the same items back. `check_order` and `Index.new` succeed exactly when the keys are sorted, and otherwise report the first one that's out of order. Even on a list that isn't sorted, each call of `list` ends and doesn't panic, though paging through it may never end.
 
 Of leaping, just this is proved, for one sample type of item: `index.list` never calls `is_deleted`, and nor does `list` when it hides nothing.
 
@@ -66,6 +68,7 @@ The proofs take an item's `key` and `is_deleted` as given, and suppose that they
   - tests/leaps.tests limits a page to less than a tenth of the steps that it takes to pass over one run of 20,000 items. It tries large folders, long runs of entries, repeated keys and deleted items, with each option and kind of marker and with seven prefixes, by `list` and by an Index.
   - test/million.stet times pages, and paging from end to end, on a million keys.
   - src/search.tests counts the searches' reads.
+- That a program which imports the package can be released, even under `must not panic`. test/importers.sh releases the example above, and a program that calls every public function.
 - That a Text's or a Str's key is its bytes, a `Query`'s defaults, and the wording of `OutOfOrder`.
 
 Pages are also compared with those of a slow, plain version, on generated stores and on every store that can be made of seven awkward keys.

@@ -72,7 +72,7 @@ pub data Page {
 
 // Returns a page of the entries and folders that are directly under the query's prefix. The items
 // have to be sorted by the bytes of their keys. Testing that would mean reading them all, so it's
-// left to `check_order`, and rows may be missed or repeated if they aren't.
+// left to `check_order`. If they aren't, rows may be missed or repeated, and paging may never end.
 //
 // To hide deleted items, this reads past each one that it meets, and to count what's left it reads
 // the whole folder. An Index does neither.
