@@ -11,7 +11,7 @@ must not panic
 
 import ./src/level { Level }
 import ./src/rules
-import ./src/view { Hiding, Tally, View }
+import ./src/view { Tally, View }
 
 // What the package needs to know about one of the caller's items.
 pub trait Item {
@@ -81,8 +81,7 @@ pub fn list<T: Item>(items: [T], query: Query) -> Page {
   claim terminates
   claim if rules.is_in_order(items) { rules.is_page(result, items, query) }
 
-  hiding: Hiding = if query.hide_deleted { :by_reading } else { :nothing }
-  Level.new(View.new(items, hiding), query.prefix).page(query)
+  Level.new(View.new(:plain(items), query.hide_deleted), query.prefix).page(query)
 }
 
 // The item at this position has a key that sorts before the previous item's.
@@ -129,8 +128,7 @@ pub fn Index.list(self, query: Query) -> Page {
   claim terminates
   claim rules.is_page(result, @items, query)
 
-  hiding: Hiding = if query.hide_deleted { :by_tally(@live_before) } else { :nothing }
-  Level.new(View.new(@items, hiding), query.prefix).page(query)
+  Level.new(View.new(:tallied(@items, @live_before), query.hide_deleted), query.prefix).page(query)
 }
 
 // Gives the items back, so that they can be changed.

@@ -8,31 +8,28 @@ import ./lemmas/runs
 import ./lemmas/walks
 import ./names
 import ./rules
-import ./search
 import ./view { View }
 
 // The items in start..end are those whose keys start with the query's prefix.
 // The query isn't kept here, or a page would borrow it, and callers couldn't edit it for the next.
-pub type Level<T: Item> { view: View<T>, start: Size, end: Size }
-  where start <= end <= view.items.size
+pub type Level<T: Item> { view: View<T>, start: Size, end: Size } where start <= end <= view.size()
 
 // Whether this is the query's level of a sorted list. Rows are only claimed to be right if it is.
 pub spec fn Level.answers(self, query: Query) -> Bool {
-  rules.is_in_order(@view.items)
-    and runs.is_run_of(@view.items, query.prefix, @start, @end)
-    and (@view.hiding is not :nothing) == query.hide_deleted
+  rules.is_in_order(@view.items())
+    and runs.is_run_of(@view.items(), query.prefix, @start, @end)
+    and @view.hides_deleted == query.hide_deleted
 }
 
 pub fn Level.new(view: View<T>, prefix: [u8]) -> Level<T> {
   from view
   claim identical(result.view, view)
-  claim if rules.is_in_order(view.items) {
-    runs.is_run_of(view.items, prefix, result.start, result.end)
+  claim if rules.is_in_order(view.items()) {
+    runs.is_run_of(view.items(), prefix, result.start, result.end)
   }
 
-  items = view.items
-  start = items.partition_point(item => item.key() < prefix)
-  end = search.run_end(items, start, items.size, item => item.key().starts_with(prefix))
+  start = view.seek(0, view.size(), prefix)
+  end = view.run_end(start, view.size(), item => item.key().starts_with(prefix))
   Level { view, start, end }
 }
 
@@ -41,8 +38,8 @@ type Stretch { start: Size, end: Size, rows: List<Row> }
 
 pub fn Level.page(self, query: Query) -> Page {
   from self
-  spec listing = rules.listing(@view.items, query)
-  claim if @answers(query) { rules.is_page(result, @view.items, query) }
+  spec listing = rules.listing(@view.items(), query)
+  claim if @answers(query) { rules.is_page(result, @view.items(), query) }
 
   Stretch { start, end, rows } = match query.marker {
     :first => @walk_forward(@start, query)
@@ -71,7 +68,7 @@ fn marker_after(rows: [Row]) -> Marker {
 
 // Returns where the marker's row starts and ends, or where it would be if it has no items.
 fn Level.locate(self, marker: [u8], query: Query) -> (Size, Size) {
-  spec listing = rules.listing(@view.items, query)
+  spec listing = rules.listing(@view.items(), query)
   claim @start <= result.0 <= result.1 <= @end
   claim if @answers(query) {
     every at in @start..@end {
@@ -84,7 +81,7 @@ fn Level.locate(self, marker: [u8], query: Query) -> (Size, Size) {
   proof if @answers(query) { walks.names_in_order(listing) }
   proof walks.compare_with_name(listing, marker)
   (kind, name) = names.row_of(marker, query)
-  start = @start + @view.items[@start..@end].partition_point(item => item.key() < name)
+  start = @view.seek(@start, @end, name)
   (start, @row_end(start, kind, name))
 }
 
@@ -92,14 +89,14 @@ fn Level.locate(self, marker: [u8], query: Query) -> (Size, Size) {
 fn Level.walk_forward(self, start: Size, query: Query) -> Stretch {
   from self
   require @start <= start <= @end
-  spec listing = rules.listing(@view.items, query)
+  spec listing = rules.listing(@view.items(), query)
   spec is_sound = @answers(query) and walks.is_gap(listing, start)
   claim result.start == start
     and start <= result.end <= @end
     and result.rows.size <= query.page_size
   claim if is_sound { walks.is_stretch(listing, result.rows, start, result.end) }
   claim if is_sound and result.rows.size < query.page_size {
-    walks.shows_nothing(listing, result.end, @view.items.size)
+    walks.shows_nothing(listing, result.end, @view.items().size)
   }
 
   var rows = List<Row>(), end = start
@@ -108,7 +105,7 @@ fn Level.walk_forward(self, start: Size, query: Query) -> Stretch {
     invariant if is_sound { walks.is_stretch(listing, rows, start, end) }
 
     first = @view.first_visible(end, @end) else break
-    (kind, name) = names.row_of(@view.items[first].key(), query)
+    (kind, name) = names.row_of(@view.key_at(first), query)
     end = @row_end(first + 1, kind, name)
     proof if is_sound { walks.names_in_order(listing) }
     prove if is_sound {
@@ -124,7 +121,7 @@ fn Level.walk_forward(self, start: Size, query: Query) -> Stretch {
 fn Level.walk_backward(self, end: Size, query: Query) -> Stretch {
   from self
   require @start <= end <= @end
-  spec listing = rules.listing(@view.items, query)
+  spec listing = rules.listing(@view.items(), query)
   spec is_sound = @answers(query) and walks.is_gap(listing, end)
   claim result.end == end and @start <= result.start <= end and result.rows.size <= query.page_size
   claim if is_sound { walks.is_stretch(listing, result.rows, result.start, end) }
@@ -142,7 +139,7 @@ fn Level.walk_backward(self, end: Size, query: Query) -> Stretch {
     }
 
     last = @view.last_visible(@start, start) else break
-    (kind, name) = names.row_of(@view.items[last].key(), query)
+    (kind, name) = names.row_of(@view.key_at(last), query)
     start = @row_start(last, kind, name)
     first = @view.first_visible(start, last) else last
     proof if is_sound { walks.names_in_order(listing) }
@@ -161,7 +158,7 @@ fn Level.walk_backward(self, end: Size, query: Query) -> Stretch {
 fn Level.row(self, kind: Kind, name: [u8], first: Size, end: Size, query: Query) -> Row {
   from self, name
   require first < end <= @end
-  spec listing = rules.listing(@view.items, query)
+  spec listing = rules.listing(@view.items(), query)
   spec is_sound = @answers(query)
     and runs.is_span_of_row(listing, first, end)
     and name == listing.name_at(first)
@@ -181,8 +178,7 @@ fn Level.row(self, kind: Kind, name: [u8], first: Size, end: Size, query: Query)
   if not query.join_chains { return Row { kind, name, position: first, descendants } }
 
   last = @view.last_visible(first + 1, end) else first
-  joined =
-    names.deepest_folder(name, @view.items[first].key(), @view.items[last].key(), query.separator)
+  joined = names.deepest_folder(name, @view.key_at(first), @view.key_at(last), query.separator)
   Row { kind, name: joined, position: first, descendants }
 }
 
@@ -191,7 +187,7 @@ fn Level.row_end(self, at: Size, kind: Kind, name: [u8]) -> Size {
   require at <= @end
   claim at <= result <= @end
 
-  search.run_end(@view.items, at, @end, item => names.is_in_row(item.key(), kind, name))
+  @view.run_end(at, @end, item => names.is_in_row(item.key(), kind, name))
 }
 
 // Leaps backward over what's left of a row.
@@ -199,5 +195,5 @@ fn Level.row_start(self, at: Size, kind: Kind, name: [u8]) -> Size {
   require @start <= at <= @end
   claim @start <= result <= at
 
-  search.run_start(@view.items, @start, at, item => names.is_in_row(item.key(), kind, name))
+  @view.run_start(@start, at, item => names.is_in_row(item.key(), kind, name))
 }

@@ -1,4 +1,4 @@
-// Finds and counts the items that a listing may show.
+// Searches the items, however they're kept, and finds and counts those that a listing may show.
 
 import ../folders { Item }
 import ./search
@@ -7,19 +7,25 @@ import ./search
 // tests a `where` each time that a value is built, and a View is built for every page.
 pub type Tally = List<Size> where it.is_sorted()
 
-// Whether deleted items are hidden, and how they're found.
-pub type Hiding = nothing | by_reading | by_tally(read Tally)
+// How the items are kept, which decides how they're searched and how the deleted ones are found.
+pub type Source<T: Item> = plain([T]) | tallied([T], read Tally)
 
-pub fn Hiding.fits(self, item_count: Size) -> Bool {
-  if self is :by_tally(live_before) { live_before.size == item_count + 1 } else { true }
+pub fn Source.tally_fits(self) -> Bool {
+  if self is :tallied(items, live_before) { live_before.size == items.size + 1 } else { true }
 }
 
-pub type View<T: Item> { pub readonly items: [T], pub readonly hiding: Hiding }
-  where hiding.fits(items.size)
-  claim if @hiding is :by_tally(live_before) { is_tally(live_before, @items) }
+pub type View<T: Item> { pub readonly source: Source<T>, pub readonly hides_deleted: Bool }
+  where source.tally_fits()
+  claim if @source is :tallied(items, live_before) { is_tally(live_before, items) }
+
+pub spec fn View.items(self) -> [T] {
+  match @source {
+    :plain(items) | :tallied(items, _) => items
+  }
+}
 
 pub spec fn View.shows(self, at: Int) -> Bool {
-  0 <= at < @items.size and (@hiding is :nothing or not @items[at].is_deleted())
+  0 <= at < @items().size and not (@hides_deleted and @items()[at].is_deleted())
 }
 
 pub spec fn is_tally<T: Item>(live_before: [Size], items: [T]) -> Bool {
@@ -28,11 +34,11 @@ pub spec fn is_tally<T: Item>(live_before: [Size], items: [T]) -> Bool {
   }
 }
 
-pub fn View.new(items: [T], hiding: Hiding) -> View<T> {
-  require hiding.fits(items.size)
-  proved require if hiding is :by_tally(live_before) { is_tally(live_before, items) }
+pub fn View.new(source: Source<T>, hides_deleted: Bool) -> View<T> {
+  require source.tally_fits()
+  proved require if source is :tallied(items, live_before) { is_tally(live_before, items) }
 
-  View { items, hiding }
+  View { source, hides_deleted }
 }
 
 // Returns how many items that aren't deleted come before each position, and then their total. It
@@ -53,18 +59,72 @@ pub fn tally<T: Item>(items: [T]) -> Tally {
   live_before
 }
 
+pub fn View.size(self) -> Size {
+  match @source {
+    :plain(items) | :tallied(items, _) => items.size
+  }
+}
+
+pub fn View.key_at(self, at: Size) -> [u8] {
+  require at < @size()
+
+  match @source {
+    :plain(items) | :tallied(items, _) => items[at].key()
+  }
+}
+
+// Returns the first position in start..end whose key doesn't sort before this one, or else `end`.
+pub fn View.seek(self, start: Size, end: Size, key: [u8]) -> Size {
+  require start <= end <= @size()
+  claim start <= result <= end
+  claim result == start or @items()[result - 1].key() < key
+  claim result == end or key <= @items()[result].key()
+
+  match @source {
+    :plain(items) | :tallied(items, _) => {
+      start + items[start..end].partition_point(item => item.key() < key)
+    }
+  }
+}
+
+// Returns the position just after the run that begins at `start`. In start..end, the items that
+// belong to the run have to come before those that don't.
+pub fn View.run_end(self, start: Size, end: Size, belongs: fn(T) -> Bool) -> Size {
+  require start <= end <= @size()
+  claim start <= result <= end
+  claim result == start or belongs(@items()[result - 1])
+  claim result == end or not belongs(@items()[result])
+
+  match @source {
+    :plain(items) | :tallied(items, _) => search.run_end(items, start, end, belongs)
+  }
+}
+
+// Returns the first position of the run that stops just before `end`. In start..end, the items that
+// belong to the run have to come after those that don't.
+pub fn View.run_start(self, start: Size, end: Size, belongs: fn(T) -> Bool) -> Size {
+  require start <= end <= @size()
+  claim start <= result <= end
+  claim result == end or belongs(@items()[result])
+  claim result == start or not belongs(@items()[result - 1])
+
+  match @source {
+    :plain(items) | :tallied(items, _) => search.run_start(items, start, end, belongs)
+  }
+}
+
 // Returns the position of the first visible item in start..end.
 pub fn View.first_visible(self, start: Size, end: Size) -> Size? {
-  require start <= end <= @items.size
+  require start <= end <= @size()
   claim if result is some(first) { start <= first < end }
   claim if result is some(first) { @shows(first) }
   claim every at in start..(result else end) { not @shows(at) }
 
   if start == end { return none }
-  match @hiding {
-    :nothing => start
-    :by_reading => start + try @items[start..end].find_where(item => not item.is_deleted())
-    :by_tally(live_before) => {
+  if not @hides_deleted { return start }
+  match @source {
+    :plain(items) => start + try items[start..end].find_where(item => not item.is_deleted())
+    :tallied(_, live_before) => {
       live_so_far = live_before[start]
       rise = search.run_end(live_before, start + 1, end + 1, live => live == live_so_far)
       if rise <= end { rise - 1 } else { none }
@@ -74,7 +134,7 @@ pub fn View.first_visible(self, start: Size, end: Size) -> Size? {
 
 // Returns the position of the last visible item in start..end.
 pub fn View.last_visible(self, start: Size, end: Size) -> Size? {
-  require start <= end <= @items.size
+  require start <= end <= @size()
   claim if result is some(last) { start <= last < end }
   claim if result is some(last) { @shows(last) }
   claim every at in start..end {
@@ -82,10 +142,10 @@ pub fn View.last_visible(self, start: Size, end: Size) -> Size? {
   }
 
   if start == end { return none }
-  match @hiding {
-    :nothing => end - 1
-    :by_reading => start + try @items[start..end].find_last_where(item => not item.is_deleted())
-    :by_tally(live_before) => {
+  if not @hides_deleted { return end - 1 }
+  match @source {
+    :plain(items) => start + try items[start..end].find_last_where(item => not item.is_deleted())
+    :tallied(_, live_before) => {
       live_so_far = live_before[end]
       rise = search.run_start(live_before, start, end, live => live == live_so_far)
       if start < rise { rise - 1 } else { none }
@@ -94,12 +154,12 @@ pub fn View.last_visible(self, start: Size, end: Size) -> Size? {
 }
 
 pub fn View.count_visible(self, start: Size, end: Size) -> Size {
-  require start <= end <= @items.size
-  claim result == @items[start..end].count(item => @hiding is :nothing or not item.is_deleted())
+  require start <= end <= @size()
+  claim result == @items()[start..end].count(item => not (@hides_deleted and item.is_deleted()))
 
-  match @hiding {
-    :nothing => end - start
-    :by_reading => @items[start..end].count(item => not item.is_deleted())
-    :by_tally(live_before) => live_before[end] - live_before[start]
+  if not @hides_deleted { return end - start }
+  match @source {
+    :plain(items) => items[start..end].count(item => not item.is_deleted())
+    :tallied(_, live_before) => live_before[end] - live_before[start]
   }
 }
