@@ -11,6 +11,7 @@ must not panic
 
 import ./src/level { Level }
 import ./src/rules
+import ./src/tree { Tree }
 import ./src/view { Tally, View }
 
 // What the package needs to know about one of the caller's items.
@@ -136,4 +137,59 @@ pub fn Index.into_items(take self) -> List<T> {
   claim identical(result, old @items)
 
   take @items
+}
+
+// Items that are kept in order while they change. It suits a store that takes uploads and deletions
+// while it's browsed.
+pub type Store<T: Item + Owned> { tree: Tree<T> }
+  claim rules.is_in_order(@tree.items())
+
+// The items that a Store holds now, deleted ones included, in order.
+pub spec fn Store.contents(self) -> [T] { @tree.items() }
+
+pub fn Store.empty() -> Store<T> {
+  claim result.contents().is_empty()
+
+  Store { tree: :empty }
+}
+
+// Starts from items that are sorted by the bytes of their keys.
+pub fn Store.new(take items: List<T>) -> Store<T> fails OutOfOrder {
+  claim succeeds == rules.is_in_order(old items)
+  claim if fails OutOfOrder { position } { rules.is_first_out_of_order(old items, position) }
+  claim if succeeds { identical(result.contents(), old items) }
+
+  check_order(items)
+  Store { tree: Tree.of(items) }
+}
+
+// Returns the number of items, deleted ones included.
+pub fn Store.size(self) -> Size {
+  claim result == @contents().size
+
+  @tree.size()
+}
+
+// Returns the item at a position, such as a row's, or none if there's no such position.
+pub fn Store.item_at(self, position: Int) -> read T? {
+  claim identical(result, @contents().get(position))
+
+  if 0 <= position < @tree.size() { @tree.item_at(position) } else { none }
+}
+
+// Returns a copy of all the items, in order.
+pub fn Store.items<T: Item + Owned + Copy>(self) -> List<T> {
+  claim identical(result, @contents())
+
+  List.filled_by(@size(), position => copy @tree.item_at(position))
+}
+
+// Gives all the items back, in order, without copying them.
+pub fn Store.into_items(take self) -> List<T> {
+  claim identical(result, (old self).contents())
+
+  var items = List<T>()
+  items.reserve(@size())
+  (take @tree).move_to(edit items)
+  items
 }
