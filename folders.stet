@@ -163,6 +163,16 @@ pub fn Store.new(take items: List<T>) -> Store<T> fails OutOfOrder {
   Store { tree: Tree.of(items) }
 }
 
+// Returns the page that `list` would give for the items held now. It always leaps, as an Index
+// does.
+pub fn Store.list(self, query: Query) -> Page {
+  from self
+  claim terminates
+  claim rules.is_page(result, @contents(), query)
+
+  Level.new(View.new(:tree(@tree), query.hide_deleted), query.prefix).page(query)
+}
+
 // Returns the number of items, deleted ones included.
 pub fn Store.size(self) -> Size {
   claim result == @contents().size

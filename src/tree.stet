@@ -13,20 +13,35 @@ type Count = Int where 0 <= it <= Size.max_items()
 
 pub type Tree<T: Item> = empty | node(Node<T>)
 
-// The counts are of this node's item and all those beneath it.
-pub type Node<T: Item> { left: Tree<T>, item: T, right: Tree<T>, size: Count, height: Height }
-  where size == left.size() + 1 + right.size(), height == max(left.height(), right.height()) + 1
+// `size` counts this node's item and all those beneath it, and `live` those that aren't deleted.
+pub type Node<T: Item> {
+  left: Tree<T>,
+  item: T,
+  right: Tree<T>,
+  size: Count,
+  live: Count,
+  height: Height,
+}
+  where live <= size,
+    size == left.size() + 1 + right.size(),
+    height == max(left.height(), right.height()) + 1
+  claim @live == @left.live() + @right.live() + (if @item.is_deleted() { 0 } else { 1 })
   // A `where` couldn't say this, since an importer's release can't follow it through a recursion.
   claim -1 <= @left.height() - @right.height() <= 1
 
 pub spec fn Tree.items(self) -> [T] {
   claim result.size == @size()
+  claim result.count(item => not item.is_deleted()) == @live()
 
   if self is :node(node) { node.left.items() + [node.item] + node.right.items() } else { [] }
 }
 
 pub fn Tree.size(self) -> Count {
   if self is :node(node) { node.size } else { 0 }
+}
+
+fn Tree.live(self) -> Count {
+  if self is :node(node) { node.live } else { 0 }
 }
 
 fn Tree.height(self) -> Height {
@@ -69,6 +84,87 @@ pub fn Tree.item_at(self, at: Size) -> read T {
   middle = node.left.size()
   if at < middle { return node.left.item_at(at) }
   if at == middle { node.item } else { node.right.item_at(at - middle - 1) }
+}
+
+// Returns the first position in start..end whose item isn't `is_before`, or else `end`. In that
+// range, the items that are have to come first.
+pub fn Tree.partition_point(self, start: Size, end: Size, is_before: fn(T) -> Bool) -> Size {
+  require start <= end <= @size()
+  decreases @height()
+  claim start <= result <= end
+  claim result == start or is_before(@items()[result - 1])
+  claim result == end or not is_before(@items()[result])
+
+  if start == end { return start }
+  :node(node) = self else never
+  middle = node.left.size()
+  if end <= middle or (start <= middle and not is_before(node.item)) {
+    return node.left.partition_point(start, min(end, middle), is_before)
+  }
+
+  middle + 1 + node.right.partition_point(max(start - middle - 1, 0), end - middle - 1, is_before)
+}
+
+// Returns the position of the first item in start..end that isn't deleted.
+pub fn Tree.first_live(self, start: Size, end: Size) -> Size? {
+  require start <= end <= @size()
+  decreases @height()
+  claim if result is some(first) { start <= first < end }
+  claim if result is some(first) { not @items()[first].is_deleted() }
+  claim every at in start..(result else end) { @items()[at].is_deleted() }
+
+  :node(node) = self else return none
+  if node.live == 0 { return none }
+  middle = node.left.size()
+  if start < middle and node.left.first_live(start, min(end, middle)) is some(first) {
+    return first
+  }
+
+  if start <= middle < end and not node.item.is_deleted() { return middle }
+  if end <= middle + 1 { return none }
+  middle + 1 + try node.right.first_live(max(start - middle - 1, 0), end - middle - 1)
+}
+
+// Returns the position of the last item in start..end that isn't deleted.
+pub fn Tree.last_live(self, start: Size, end: Size) -> Size? {
+  require start <= end <= @size()
+  decreases @height()
+  claim if result is some(last) { start <= last < end }
+  claim if result is some(last) { not @items()[last].is_deleted() }
+  claim every at in start..end {
+    if not @items()[at].is_deleted() { result is some(last) and at <= last }
+  }
+
+  :node(node) = self else return none
+  if node.live == 0 { return none }
+  middle = node.left.size()
+  if middle + 1 < end
+      and node.right.last_live(max(start - middle - 1, 0), end - middle - 1) is some(last) {
+    return middle + 1 + last
+  }
+
+  if start <= middle < end and not node.item.is_deleted() { return middle }
+  if start < middle { node.left.last_live(start, min(end, middle)) } else { none }
+}
+
+// Returns how many items in start..end aren't deleted.
+pub fn Tree.count_live(self, start: Size, end: Size) -> Size {
+  require start <= end <= @size()
+  decreases @height()
+  claim result <= end - start
+  claim result == @items()[start..end].count(item => not item.is_deleted())
+
+  :node(node) = self else return 0
+  if end - start == node.size { return node.live }
+  middle = node.left.size()
+  var count = 0
+  if start < middle { count += node.left.count_live(start, min(end, middle)) }
+  if start <= middle < end and not node.item.is_deleted() { count += 1 }
+  if middle + 1 < end {
+    count += node.right.count_live(max(start - middle - 1, 0), end - middle - 1)
+  }
+
+  count
 }
 
 // Adds the items to the end of a list, in order.
@@ -135,5 +231,6 @@ fn branch<T: Item>(take left: Tree<T>, take item: T, take right: Tree<T>) -> Tre
   // A tree is full when a list would be, and stops the program in the same way.
   size = Count.of(left.size() + 1 + right.size()) else out_of_memory()
   height = Height.of(max(left.height(), right.height()) + 1) else out_of_memory()
-  :node(Node { left, item, right, size, height })
+  live = left.live() + right.live() + (if item.is_deleted() { 0 } else { 1 })
+  :node(Node { left, item, right, size, live, height })
 }

@@ -26,3 +26,34 @@ test "a tree of any size is balanced, and has its items in order" {
     expect items_of(tree) == items
   }
 }
+
+fn is_live(object: Object) -> Bool { not object.deleted }
+
+test "any range is searched and counted as a list's would be" (deleted: List<Bool>) {
+  items = List.filled_by(deleted.size, at => Object { key: [], deleted: deleted[at] })
+  tree = Tree.of(items)
+  for end in 0..=items.size {
+    for start in 0..=end {
+      range = items[start..end]
+      expect tree.first_live(start, end) == range.find_where(is_live).map(at => start + at)
+      expect tree.last_live(start, end) == range.find_last_where(is_live).map(at => start + at)
+      expect tree.count_live(start, end) == range.count(is_live)
+    }
+  }
+}
+
+test "a partition point is found, wherever it is" {
+  tree = Tree.of(List.filled_by(20, at => Object { key: [u8(at)], deleted: false }))
+  for end in 0..=tree.size() {
+    for start in 0..=end {
+      for point in start..=end {
+        // The items outside the range are on the wrong side, so reading one would show.
+        expect point == tree.partition_point(
+          start,
+          end,
+          item => start <= item.key[0] < point or item.key[0] >= end,
+        )
+      }
+    }
+  }
+}

@@ -2,13 +2,14 @@
 
 import ../folders { Item }
 import ./search
+import ./tree { Tree }
 
 // What `tally` returns. Its order is stated here and not on View, because a test or `stet run`
 // tests a `where` each time that a value is built, and a View is built for every page.
 pub type Tally = List<Size> where it.is_sorted()
 
 // How the items are kept, which decides how they're searched and how the deleted ones are found.
-pub type Source<T: Item> = plain([T]) | tallied([T], read Tally)
+pub type Source<T: Item> = plain([T]) | tallied([T], read Tally) | tree(read Tree<T>)
 
 pub fn Source.tally_fits(self) -> Bool {
   if self is :tallied(items, live_before) { live_before.size == items.size + 1 } else { true }
@@ -21,6 +22,7 @@ pub type View<T: Item> { pub readonly source: Source<T>, pub readonly hides_dele
 pub spec fn View.items(self) -> [T] {
   match @source {
     :plain(items) | :tallied(items, _) => items
+    :tree(tree) => tree.items()
   }
 }
 
@@ -62,6 +64,7 @@ pub fn tally<T: Item>(items: [T]) -> Tally {
 pub fn View.size(self) -> Size {
   match @source {
     :plain(items) | :tallied(items, _) => items.size
+    :tree(tree) => tree.size()
   }
 }
 
@@ -70,6 +73,7 @@ pub fn View.key_at(self, at: Size) -> [u8] {
 
   match @source {
     :plain(items) | :tallied(items, _) => items[at].key()
+    :tree(tree) => tree.item_at(at).key()
   }
 }
 
@@ -84,6 +88,7 @@ pub fn View.seek(self, start: Size, end: Size, key: [u8]) -> Size {
     :plain(items) | :tallied(items, _) => {
       start + items[start..end].partition_point(item => item.key() < key)
     }
+    :tree(tree) => tree.partition_point(start, end, item => item.key() < key)
   }
 }
 
@@ -97,6 +102,7 @@ pub fn View.run_end(self, start: Size, end: Size, belongs: fn(T) -> Bool) -> Siz
 
   match @source {
     :plain(items) | :tallied(items, _) => search.run_end(items, start, end, belongs)
+    :tree(tree) => tree.partition_point(start, end, belongs)
   }
 }
 
@@ -110,6 +116,7 @@ pub fn View.run_start(self, start: Size, end: Size, belongs: fn(T) -> Bool) -> S
 
   match @source {
     :plain(items) | :tallied(items, _) => search.run_start(items, start, end, belongs)
+    :tree(tree) => tree.partition_point(start, end, item => not belongs(item))
   }
 }
 
@@ -129,6 +136,7 @@ pub fn View.first_visible(self, start: Size, end: Size) -> Size? {
       rise = search.run_end(live_before, start + 1, end + 1, live => live == live_so_far)
       if rise <= end { rise - 1 } else { none }
     }
+    :tree(tree) => tree.first_live(start, end)
   }
 }
 
@@ -150,6 +158,7 @@ pub fn View.last_visible(self, start: Size, end: Size) -> Size? {
       rise = search.run_start(live_before, start, end, live => live == live_so_far)
       if start < rise { rise - 1 } else { none }
     }
+    :tree(tree) => tree.last_live(start, end)
   }
 }
 
@@ -161,5 +170,6 @@ pub fn View.count_visible(self, start: Size, end: Size) -> Size {
   match @source {
     :plain(items) => items[start..end].count(item => not item.is_deleted())
     :tallied(_, live_before) => live_before[end] - live_before[start]
+    :tree(tree) => tree.count_live(start, end)
   }
 }

@@ -2,7 +2,7 @@
 // loop passes and not by a clock, so these give the same answer on any machine. They see a walk
 // over an Index's tally as well as one over the items.
 
-import folders { Index, Marker, Query }
+import folders { Index, Marker, Query, Store }
 import sim
 import tasks
 import ./plain { Object }
@@ -80,6 +80,12 @@ test "an index leaps, whatever the query" {
   index = Index.new(store_of(runs))
   options = each_query(hide_deleted: each(false, true), count_descendants: each(false, true))
   expect_leaps_everywhere(options, query => { _ = index.list(query) })
+}
+
+test "a Store leaps, whatever the query" {
+  store = Store.new(store_of(runs))
+  options = each_query(hide_deleted: each(false, true), count_descendants: each(false, true))
+  expect_leaps_everywhere(options, query => { _ = store.list(query) })
 }
 
 test "a list that hides nothing leaps, whatever else the query asks" {

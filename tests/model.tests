@@ -1,6 +1,6 @@
 // Compares the package with the plain version, on generated stores and on every small one.
 
-import folders { Index, Marker, Query }
+import folders { Index, Marker, Query, Store }
 import ./plain { Line, Object }
 
 // With few symbols, keys often share parts. Any of them may be the separator, so it's tried at both
@@ -64,6 +64,7 @@ fn expect_plain_page(store: [Object], query: Query) {
   expect plain.listing_of(folders.list(store, query)) == expected
   index = Index<Object>.new(store)
   expect plain.listing_of(index.list(query)) == expected
+  expect plain.listing_of(Store<Object>.new(store).list(query)) == expected
 }
 
 fn expect_each_row_once(store: [Object], query: Query) {
