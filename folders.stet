@@ -10,6 +10,7 @@ pub module
 must not panic
 
 import ./src/level { Level }
+import ./src/names
 import ./src/rules
 import ./src/tree { Tree }
 import ./src/view { Tally, View }
@@ -171,6 +172,54 @@ pub fn Store.list(self, query: Query) -> Page {
   claim rules.is_page(result, @contents(), query)
 
   Level.new(View.new(:tree(@tree), query.hide_deleted), query.prefix).page(query)
+}
+
+// Takes out every item with exactly this key, deleted or not, and returns them in order. Removing
+// "a" leaves "a/b".
+pub fn Store.remove(edit self, key: [u8]) -> ignorable List<T> {
+  claim identical(result, (old self).contents().filter(item => item.key() == key))
+  claim identical(@contents(), (old self).contents().filter(item => item.key() != key))
+
+  (start, end) = @run_of(:entry, key)
+  @take_out(start, end)
+}
+
+// Takes out every item whose key starts with the prefix, deleted or not, and returns them in order.
+// To delete a folder, pass its name, separator included. The empty prefix empties the store.
+pub fn Store.remove_prefix(edit self, prefix: [u8]) -> ignorable List<T> {
+  claim identical(result, (old self).contents().filter(item => item.key().starts_with(prefix)))
+  claim identical(
+    @contents(),
+    (old self).contents().filter(item => not item.key().starts_with(prefix)),
+  )
+
+  (start, end) = @run_of(:folder, prefix)
+  @take_out(start, end)
+}
+
+// Returns where the items with one key, or with one prefix, start and end. If there are none, it's
+// where they would go.
+fn Store.run_of(self, kind: Kind, name: [u8]) -> (Size, Size) {
+  claim result.0 <= result.1 <= @tree.size()
+  claim every at, item in @contents() {
+    (item.key() < name) == (at < result.0)
+      and names.is_in_row(item.key(), kind, name) == (result.0 <= at < result.1)
+  }
+
+  size = @tree.size()
+  start = @tree.partition_point(0, size, item => item.key() < name)
+  (start, @tree.partition_point(start, size, item => names.is_in_row(item.key(), kind, name)))
+}
+
+fn Store.take_out(edit self, start: Size, end: Size) -> List<T> {
+  require start <= end <= @tree.size()
+  spec before = (old self).contents()
+  claim identical(result, before[start..end])
+  claim identical(@contents(), before[..start] + before[end..])
+
+  var removed = List<T>()
+  @tree = replace(edit @tree, :empty).without(start, end, edit removed)
+  removed
 }
 
 // Returns the number of items, deleted ones included.

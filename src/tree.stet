@@ -1,4 +1,4 @@
-// Keeps a list of items in a balanced tree, so that any position is quick to reach.
+// Keeps a list of items in a balanced tree, so that any position is quick to reach or change.
 //
 // It's an AVL tree: the heights of a node's two sides differ by at most one. It goes by positions,
 // and knows nothing of keys.
@@ -176,6 +176,49 @@ pub fn Tree.move_to(take self, edit list: List<T>) {
   left.move_to(edit list)
   list.push(item)
   right.move_to(edit list)
+}
+
+// Moves the items in start..end to the end of a list, in order, and returns what's left. Only the
+// nodes on the paths to the two ends of the range are joined again.
+pub fn Tree.without(take self, start: Size, end: Size, edit removed: List<T>) -> Tree<T> {
+  require start <= end <= @size()
+  spec before = (old self).items()
+  decreases @height()
+  claim identical(result.items(), before[..start] + before[end..])
+  claim identical(removed, old removed + before[start..end])
+
+  if start == end { return self }
+  :node(Node { left, item, right, .. }) = take self else never
+  middle = left.size()
+  left_kept = left.without(min(start, middle), min(end, middle), edit removed)
+  (right_start, right_end) = (max(start - middle - 1, 0), max(end - middle - 1, 0))
+  if start <= middle < end {
+    removed.push(item)
+    concatenate(left_kept, right.without(right_start, right_end, edit removed))
+  } else {
+    join(left_kept, item, right.without(right_start, right_end, edit removed))
+  }
+}
+
+fn concatenate<T: Item>(take left: Tree<T>, take right: Tree<T>) -> Tree<T> {
+  claim identical(result.items(), (old left).items() + (old right).items())
+
+  :node(node) = take right else return left
+  (first, rest) = node.split_first()
+  join(left, first, rest)
+}
+
+fn Node.split_first(take self) -> (T, Tree<T>) {
+  decreases @height
+  claim identical(
+    [result.0] + result.1.items(),
+    (old @left).items() + [old @item] + (old @right).items(),
+  )
+
+  Node { left, item, right, .. } = take self
+  :node(node) = take left else return (item, right)
+  (first, rest) = node.split_first()
+  (first, join(rest, item, right))
 }
 
 // Joining two trees adds a level to the taller one, unless a rotation takes that away.

@@ -57,3 +57,18 @@ test "a partition point is found, wherever it is" {
     }
   }
 }
+
+test "removing any range leaves a balanced tree of the other items" {
+  for size in 0..40 {
+    items = numbered(size)
+    for end in 0..=size {
+      for start in 0..=end {
+        var removed = List<Object>()
+        rest = Tree<Object>.of(items).without(start, end, edit removed)
+        expect removed == items[start..end] and is_balanced(rest)
+        expect rest.live() == items.count(is_live) - removed.count(is_live)
+        expect items_of(rest) == items[..start] + items[end..]
+      }
+    }
+  }
+}
