@@ -174,6 +174,25 @@ pub fn Store.list(self, query: Query) -> Page {
   Level.new(View.new(:tree(@tree), query.hide_deleted), query.prefix).page(query)
 }
 
+// Puts an item in its place by the bytes of its key. It replaces every item with exactly that key,
+// deleted or not, and returns those in order. So putting a deleted item hides the key.
+pub fn Store.put(edit self, take item: T) -> ignorable List<T> {
+  spec before = (old self).contents()
+  spec key = (old item).key()
+  claim identical(result, before.filter(other => other.key() == key))
+  claim identical(
+    @contents(),
+    before.filter(other => other.key() < key)
+      + [old item]
+      + before.filter(other => key < other.key()),
+  )
+
+  (start, end) = @run_of(:entry, item.key())
+  replaced = @take_out(start, end)
+  @tree = replace(edit @tree, :empty).with_item(start, item)
+  replaced
+}
+
 // Takes out every item with exactly this key, deleted or not, and returns them in order. Removing
 // "a" leaves "a/b".
 pub fn Store.remove(edit self, key: [u8]) -> ignorable List<T> {
@@ -214,12 +233,24 @@ fn Store.run_of(self, kind: Kind, name: [u8]) -> (Size, Size) {
 fn Store.take_out(edit self, start: Size, end: Size) -> List<T> {
   require start <= end <= @tree.size()
   spec before = (old self).contents()
+  claim @tree.size() == (old @tree).size() - (end - start)
   claim identical(result, before[start..end])
   claim identical(@contents(), before[..start] + before[end..])
 
   var removed = List<T>()
   @tree = replace(edit @tree, :empty).without(start, end, edit removed)
   removed
+}
+
+// Returns the first live item with exactly this key, or else the first deleted one, or else none.
+pub fn Store.get(self, key: [u8]) -> read T? {
+  from self
+  spec live = @contents().first_where(item => item.key() == key and not item.is_deleted())
+  claim identical(result, live else @contents().first_where(item => item.key() == key))
+
+  (start, end) = @run_of(:entry, key)
+  if start == end { return none }
+  @tree.item_at(@tree.first_live(start, end) else start)
 }
 
 // Returns the number of items, deleted ones included.

@@ -178,12 +178,29 @@ pub fn Tree.move_to(take self, edit list: List<T>) {
   right.move_to(edit list)
 }
 
+// Returns the tree with one more item, which has the position `at`.
+pub fn Tree.with_item(take self, at: Size, take added: T) -> Tree<T> {
+  require at <= @size()
+  spec before = (old self).items()
+  decreases @height()
+  claim identical(result.items(), before[..at] + [old added] + before[at..])
+
+  :node(Node { left, item, right, .. }) = take self else return branch(:empty, added, :empty)
+  middle = left.size()
+  if at <= middle {
+    join(left.with_item(at, added), item, right)
+  } else {
+    join(left, item, right.with_item(at - middle - 1, added))
+  }
+}
+
 // Moves the items in start..end to the end of a list, in order, and returns what's left. Only the
 // nodes on the paths to the two ends of the range are joined again.
 pub fn Tree.without(take self, start: Size, end: Size, edit removed: List<T>) -> Tree<T> {
   require start <= end <= @size()
   spec before = (old self).items()
   decreases @height()
+  claim result.size() == (old self).size() - (end - start)
   claim identical(result.items(), before[..start] + before[end..])
   claim identical(removed, old removed + before[start..end])
 
@@ -201,6 +218,7 @@ pub fn Tree.without(take self, start: Size, end: Size, edit removed: List<T>) ->
 }
 
 fn concatenate<T: Item>(take left: Tree<T>, take right: Tree<T>) -> Tree<T> {
+  claim result.size() == (old left).size() + (old right).size()
   claim identical(result.items(), (old left).items() + (old right).items())
 
   :node(node) = take right else return left
@@ -210,6 +228,7 @@ fn concatenate<T: Item>(take left: Tree<T>, take right: Tree<T>) -> Tree<T> {
 
 fn Node.split_first(take self) -> (T, Tree<T>) {
   decreases @height
+  claim result.1.size() == old @size - 1
   claim identical(
     [result.0] + result.1.items(),
     (old @left).items() + [old @item] + (old @right).items(),
@@ -230,6 +249,7 @@ spec fn is_joined_height(height: Int, left: Int, right: Int) -> Bool {
 // by.
 fn join<T: Item>(take left: Tree<T>, take item: T, take right: Tree<T>) -> Tree<T> {
   decreases left.height() + right.height()
+  claim result.size() == (old left).size() + 1 + (old right).size()
   claim identical(result.items(), (old left).items() + [old item] + (old right).items())
   claim is_joined_height(result.height(), (old left).height(), (old right).height())
 
@@ -247,6 +267,7 @@ fn join<T: Item>(take left: Tree<T>, take item: T, take right: Tree<T>) -> Tree<
 // Puts an item between two trees whose heights differ by at most two, and rotates if it's two.
 fn balance<T: Item>(take left: Tree<T>, take item: T, take right: Tree<T>) -> Tree<T> {
   proved require -2 <= left.height() - right.height() <= 2
+  claim result.size() == (old left).size() + 1 + (old right).size()
   claim identical(result.items(), (old left).items() + [old item] + (old right).items())
   claim is_joined_height(result.height(), (old left).height(), (old right).height())
 
@@ -268,6 +289,7 @@ fn balance<T: Item>(take left: Tree<T>, take item: T, take right: Tree<T>) -> Tr
 // Puts an item between two trees that are already in balance.
 fn branch<T: Item>(take left: Tree<T>, take item: T, take right: Tree<T>) -> Tree<T> {
   proved require -1 <= left.height() - right.height() <= 1
+  claim result.size() == (old left).size() + 1 + (old right).size()
   claim identical(result.items(), (old left).items() + [old item] + (old right).items())
   claim result.height() == max((old left).height(), (old right).height()) + 1
 

@@ -72,3 +72,15 @@ test "removing any range leaves a balanced tree of the other items" {
     }
   }
 }
+
+test "a tree stays balanced wherever items are added" (places: List<u8>) {
+  var tree: Tree<Object> = :empty, model = List<Object>()
+  for number, item in numbered(places.size) {
+    at = Int(places[number]) % (model.size + 1)
+    tree = tree.with_item(at, item)
+    model.insert(at, item)
+    expect is_balanced(tree) and tree.live() == model.count(is_live)
+  }
+
+  expect items_of(tree) == model
+}
