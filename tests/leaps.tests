@@ -121,6 +121,22 @@ test "a list doesn't read the deleted items that are out of its way" {
   expect is_quick(() => { _ = folders.list(store, query) })
 }
 
+// The start, the middle and the end of each run.
+fn keys_in_runs() -> List<List<u8>> {
+  runs.flat_map(run => [0, run_size / 2, run_size - 1].map(number => run.key(number)))
+}
+
+test "a lookup and a read by position leap, even over repeated keys" {
+  store = Store.new(store_of(runs))
+  for key in keys_in_runs() {
+    expect is_quick(() => { _ = store.get(key) })
+  }
+
+  for position in 0..store.size() by run_size / 2 {
+    expect is_quick(() => { _ = store.item_at(position) })
+  }
+}
+
 // Without this, a change in how work is counted could leave the others with nothing to catch.
 test "the limits stop even the cheapest pass over one run, or a copy of it" {
   sim.allow_panics(2)

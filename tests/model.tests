@@ -150,3 +150,113 @@ test "every small store is listed as the plain version lists it" {
     }
   }
 }
+
+type Change = put(Draft) | remove(Word) | remove_prefix(Word)
+
+// Makes a change in a Store and in a plain list, and expects the same of both.
+fn apply(change: Change, edit store: Store<Object>, edit model: List<Object>) {
+  match change {
+    :put(draft) => {
+      object = Object { key: bytes(draft.key), deleted: draft.deleted }
+      expect store.put(object) == plain.put(edit model, object)
+    }
+    :remove(word) => {
+      key = bytes(word)
+      expect store.remove(key) == plain.remove(edit model, object => object.key == key)
+    }
+    :remove_prefix(word) => {
+      prefix = bytes(word)
+      expect store.remove_prefix(prefix)
+        == plain.remove(edit model, object => object.key.starts_with(prefix))
+    }
+  }
+
+  expect store.items() == model and store.size() == model.size
+}
+
+test "after any changes, a Store reads as the plain version does" (
+  drafts: List<Draft>,
+  changes: List<Change>,
+  request: Request,
+  place: Place,
+) {
+  var model = store_of(drafts), store = Store<Object>.new(model)
+  prefix = bytes(request.prefix)
+  for change in changes {
+    apply(change, edit store, edit model)
+    for object in model {
+      expect store.get(object.key) == plain.look_up(model, object.key)
+    }
+
+    for size in 0..=prefix.size {
+      expect store.get(prefix[..size]) == plain.look_up(model, prefix[..size])
+      query = Query { ..query_of(prefix[..size], request), marker: marker_of(place) }
+      expect plain.listing_of(store.list(query)) == plain.listing(model, query)
+    }
+  }
+}
+
+// Pages from one end to the other, and makes the next batch of changes after each page. Rows are
+// told apart by their unjoined names.
+fn expect_steady_paging(objects: [Object], batches: [List<Change>], query: Query) {
+  var model = copy objects, store = Store<Object>.new(objects), cursor = query
+  var seen = Set<List<u8>>(), number = 0
+  var always_visible = plain.unjoined_lines(model, query).map(line => line.name)
+  loop {
+    page = plain.listing_of(store.list(cursor))
+    for line in page.lines { expect seen.add(plain.row_name(line.name, query)) }
+    cursor.marker = (if query.marker is :first { page.next } else { page.previous }) else break
+
+    if batches.get(number) is some(batch) {
+      for change in batch { apply(change, edit store, edit model) }
+    }
+
+    number += 1
+    visible = plain.unjoined_lines(model, query)
+    always_visible.retain(name => visible.any(line => line.name == name))
+  }
+
+  expect always_visible.all(name => seen.has(name))
+}
+
+test "paging through a changing Store repeats no row, and misses none that stays" (
+  drafts: List<Draft>,
+  batches: List<List<Change>>,
+  request: Request,
+) {
+  marker = each(Marker.first, Marker.last)
+  prefix = bytes(request.prefix)
+  for size in 0..=prefix.size {
+    expect_steady_paging(store_of(drafts), batches, Query {
+      ..query_of(prefix[..size], request),
+      marker,
+    })
+  }
+}
+
+test "no one change to a small store upsets the paging" {
+  marker = each(Marker.first, Marker.last)
+  query = Query { page_size: 1, marker, join_chains: true }
+
+  // Its chains can shrink or grow, and its rows can go, whether or not the marker is on them.
+  objects = ["./././0", "./0/0", "0", "0/0/0"].map(key => Object { key: key.bytes, deleted: false })
+  words: List<Word> = [
+    [:dot],
+    [:dot, :slash],
+    [:dot, :slash, :digit],
+    [:digit],
+    [:digit, :slash],
+    [:digit, :slash, :dot],
+  ]
+  for word in words {
+    for change in [
+      Change.put(Draft { key: word, deleted: false }),
+      :put(Draft { key: word, deleted: true }),
+      :remove(word),
+      :remove_prefix(word),
+    ] {
+      expect_steady_paging(objects, [[change]], query)
+      expect_steady_paging(objects, [[], [change]], query)
+    }
+  }
+}

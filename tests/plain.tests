@@ -1,5 +1,5 @@
-// A slow, plain version of the listing, written from the spec's words. It reads every item, takes
-// keys apart at their separators, and uses only the package's types.
+// A slow, plain version of the listing and of a store, written from the spec's words. It reads
+// every item, takes keys apart at their separators, and uses only the package's types.
 
 import folders { Item, Kind, Marker, Page, Query, Row }
 
@@ -52,7 +52,7 @@ pub fn all_lines(objects: [Object], query: Query) -> List<Line> {
   lines
 }
 
-fn unjoined_lines(objects: [Object], query: Query) -> List<Line> {
+pub fn unjoined_lines(objects: [Object], query: Query) -> List<Line> {
   var lines = List<Line>()
   for position, object in objects {
     if not is_visible_under(object, query.prefix, query) { continue }
@@ -95,6 +95,25 @@ pub fn listing(objects: [Object], query: Query) -> Listing {
   Listing { lines: all[start..end], previous, next }
 }
 
-fn row_name(key: [u8], query: Query) -> List<u8> {
+pub fn row_name(key: [u8], query: Query) -> List<u8> {
   kind_and_name(key, query.prefix, query.separator).1
+}
+
+// Takes out the chosen objects, and returns them.
+pub fn remove(edit objects: List<Object>, is_chosen: fn(Object) -> Bool) -> List<Object> {
+  removed = objects.filter(is_chosen)
+  objects.retain(object => not is_chosen(object))
+  removed
+}
+
+pub fn put(edit objects: List<Object>, object: Object) -> List<Object> {
+  replaced = remove(edit objects, other => other.key == object.key)
+  objects.push(object)
+  objects.sort_by(other => other.key[..])
+  replaced
+}
+
+pub fn look_up(objects: [Object], key: [u8]) -> Object? {
+  copies = objects.filter(object => object.key == key)
+  copies.first_where(object => not object.deleted) else copies.first()
 }
