@@ -9,6 +9,7 @@ pub module
 // bound that a guard needs is stated by itself, even where a longer claim implies it.
 must not panic
 
+import ./src/lemmas/lists
 import ./src/level { Level }
 import ./src/names
 import ./src/rules
@@ -188,6 +189,12 @@ pub fn Store.put(edit self, take item: T) -> ignorable List<T> {
   )
 
   (start, end) = @run_of(:entry, item.key())
+  proof {
+    lists.filter_keeps_range(before, 0, start, other => other.key() < key)
+    lists.filter_keeps_range(before, start, end, other => other.key() == key)
+    lists.filter_keeps_range(before, end, before.size, other => key < other.key())
+  }
+
   replaced = @take_out(start, end)
   @tree = replace(edit @tree, :empty).with_item(start, item)
   replaced
@@ -200,6 +207,11 @@ pub fn Store.remove(edit self, key: [u8]) -> ignorable List<T> {
   claim identical(@contents(), (old self).contents().filter(item => item.key() != key))
 
   (start, end) = @run_of(:entry, key)
+  proof {
+    lists.filter_keeps_range(@contents(), start, end, item => item.key() == key)
+    lists.filter_drops_range(@contents(), start, end, item => item.key() != key)
+  }
+
   @take_out(start, end)
 }
 
@@ -213,6 +225,11 @@ pub fn Store.remove_prefix(edit self, prefix: [u8]) -> ignorable List<T> {
   )
 
   (start, end) = @run_of(:folder, prefix)
+  proof {
+    lists.filter_keeps_range(@contents(), start, end, item => item.key().starts_with(prefix))
+    lists.filter_drops_range(@contents(), start, end, item => not item.key().starts_with(prefix))
+  }
+
   @take_out(start, end)
 }
 

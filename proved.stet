@@ -1,7 +1,7 @@
 // This file is only here for its proofs. It pages through a list as a caller would, and claims what
 // that caller ends up with.
 
-import ./folders { Index, Item, Page, Query, Row }
+import ./folders { Index, Item, Page, Query, Row, Store }
 import ./src/lemmas/order
 import ./src/lemmas/pages
 import ./src/lemmas/walks
@@ -87,6 +87,17 @@ pub proof fn index_gives_the_same_page<T: Item + Owned>(index: Index<T>, query: 
   claim index.list(query) == folders.list(index.items, query)
 
   pages.only_one_page(index.list(query), folders.list(index.items, query), index.items, query)
+}
+
+pub proof fn store_gives_the_same_page<T: Item + Owned>(store: Store<T>, query: Query) {
+  claim store.list(query) == folders.list(store.contents(), query)
+
+  pages.only_one_page(
+    store.list(query),
+    folders.list(store.contents(), query),
+    store.contents(),
+    query,
+  )
 }
 
 // The next claims say what a user would notice, in terms of only the keys and the rows, so that a
@@ -188,7 +199,7 @@ pub proof fn key_is_entry_and_folder<T: Item>(
   }
 }
 
-// A claim about calls has to name the code that answers them, so the next two use this type.
+// A claim about calls has to name the code that answers them, so the next three use this type.
 pub data Sample { key: List<u8>, deleted: Bool }
 
 pub Sample is Item {
@@ -202,6 +213,13 @@ pub fn index_never_asks_what_is_deleted(index: Index<Sample>, query: Query) -> P
   claim Sample.is_deleted never called
 
   index.list(query)
+}
+
+pub fn store_never_asks_what_is_deleted(store: Store<Sample>, query: Query) -> Page {
+  from store
+  claim Sample.is_deleted never called
+
+  store.list(query)
 }
 
 pub fn list_asks_only_to_hide(items: [Sample], query: Query) -> Page {

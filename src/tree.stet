@@ -4,6 +4,7 @@
 // and knows nothing of keys.
 
 import ../folders { Item }
+import ./lemmas/lists
 
 // A balanced tree of this height would have more items than a list can.
 const max_height = 70
@@ -17,6 +18,7 @@ pub type Tree<T: Item> = empty | node(Node<T>)
 pub type Node<T: Item> {
   left: Tree<T>,
   item: T,
+  is_live: Bool,
   right: Tree<T>,
   size: Count,
   live: Count,
@@ -25,7 +27,7 @@ pub type Node<T: Item> {
   where live <= size,
     size == left.size() + 1 + right.size(),
     height == max(left.height(), right.height()) + 1
-  claim @live == @left.live() + @right.live() + (if @item.is_deleted() { 0 } else { 1 })
+  claim @is_live != @item.is_deleted() and @live == @left.live() + Int(@is_live) + @right.live()
   // A `where` couldn't say this, since an importer's release can't follow it through a recursion.
   claim -1 <= @left.height() - @right.height() <= 1
 
@@ -120,7 +122,7 @@ pub fn Tree.first_live(self, start: Size, end: Size) -> Size? {
     return first
   }
 
-  if start <= middle < end and not node.item.is_deleted() { return middle }
+  if start <= middle < end and node.is_live { return middle }
   if end <= middle + 1 { return none }
   middle + 1 + try node.right.first_live(max(start - middle - 1, 0), end - middle - 1)
 }
@@ -143,7 +145,7 @@ pub fn Tree.last_live(self, start: Size, end: Size) -> Size? {
     return middle + 1 + last
   }
 
-  if start <= middle < end and not node.item.is_deleted() { return middle }
+  if start <= middle < end and node.is_live { return middle }
   if start < middle { node.left.last_live(start, min(end, middle)) } else { none }
 }
 
@@ -157,9 +159,17 @@ pub fn Tree.count_live(self, start: Size, end: Size) -> Size {
   :node(node) = self else return 0
   if end - start == node.size { return node.live }
   middle = node.left.size()
+  proof lists.count_around(
+    node.left.items(),
+    node.item,
+    node.right.items(),
+    start,
+    end,
+    item => not item.is_deleted(),
+  )
   var count = 0
   if start < middle { count += node.left.count_live(start, min(end, middle)) }
-  if start <= middle < end and not node.item.is_deleted() { count += 1 }
+  if start <= middle < end and node.is_live { count += 1 }
   if middle + 1 < end {
     count += node.right.count_live(max(start - middle - 1, 0), end - middle - 1)
   }
@@ -296,6 +306,7 @@ fn branch<T: Item>(take left: Tree<T>, take item: T, take right: Tree<T>) -> Tre
   // A tree is full when a list would be, and stops the program in the same way.
   size = Count.of(left.size() + 1 + right.size()) else out_of_memory()
   height = Height.of(max(left.height(), right.height()) + 1) else out_of_memory()
-  live = left.live() + right.live() + (if item.is_deleted() { 0 } else { 1 })
-  :node(Node { left, item, right, size, live, height })
+  is_live = not item.is_deleted()
+  live = left.live() + Int(is_live) + right.live()
+  :node(Node { left, item, is_live, right, size, live, height })
 }
