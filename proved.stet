@@ -76,6 +76,7 @@ pub fn page_backward<T: Item>(items: [T], query: Query) -> List<Row> {
     prove identical(rules.listing(items, cursor), listing)
     proof names_are_markers(listing, rows)
     proof names_are_markers(listing, page.rows)
+    prove if page.previous is not none { page.rows.size > 0 }
     rows = page.rows + rows
     prove listing.are_rows(rows)
     cursor.marker = page.previous else return rows
@@ -224,7 +225,8 @@ pub fn store_never_asks_what_is_deleted(store: Store<Sample>, query: Query) -> P
 
 pub fn list_asks_only_to_hide(items: [Sample], query: Query) -> Page {
   from items
-  claim if not query.hide_deleted { Sample.is_deleted never called }
+  require not query.hide_deleted
+  claim Sample.is_deleted never called
 
   folders.list(items, query)
 }

@@ -140,6 +140,10 @@ pub fn Tree.last_live(self, start: Size, end: Size) -> Size? {
   :node(node) = self else return none
   if node.live == 0 { return none }
   middle = node.left.size()
+  prove every at in middle + 1..node.size {
+    identical(@items()[at], node.right.items()[at - middle - 1])
+  }
+
   if middle + 1 < end
       and node.right.last_live(max(start - middle - 1, 0), end - middle - 1) is some(last) {
     return middle + 1 + last
@@ -167,6 +171,7 @@ pub fn Tree.count_live(self, start: Size, end: Size) -> Size {
     end,
     item => not item.is_deleted(),
   )
+  prove identical(@items(), node.left.items() + [node.item] + node.right.items())
   var count = 0
   if start < middle { count += node.left.count_live(start, min(end, middle)) }
   if start <= middle < end and node.is_live { count += 1 }
@@ -264,11 +269,13 @@ fn join<T: Item>(take left: Tree<T>, take item: T, take right: Tree<T>) -> Tree<
   claim is_joined_height(result.height(), (old left).height(), (old right).height())
 
   if left.height() > right.height() + 1 {
-    :node(top) = take left else never
-    balance(take top.left, take top.item, join(take top.right, item, right))
+    :node(Node { left: outer, item: top, right: inner, .. }) = take left else never
+    prove -1 <= outer.height() - inner.height() <= 1
+    balance(outer, top, join(inner, item, right))
   } else if right.height() > left.height() + 1 {
-    :node(top) = take right else never
-    balance(join(left, item, take top.left), take top.item, take top.right)
+    :node(Node { left: inner, item: top, right: outer, .. }) = take right else never
+    prove -1 <= outer.height() - inner.height() <= 1
+    balance(join(left, item, inner), top, outer)
   } else {
     branch(left, item, right)
   }
@@ -283,13 +290,17 @@ fn balance<T: Item>(take left: Tree<T>, take item: T, take right: Tree<T>) -> Tr
 
   if left.height() > right.height() + 1 {
     :node(Node { left: outer, item: top, right: inner, .. }) = take left else never
+    prove -1 <= outer.height() - inner.height() <= 1
     if outer.height() >= inner.height() { return branch(outer, top, branch(inner, item, right)) }
     :node(Node { left: before, item: middle, right: after, .. }) = take inner else never
+    prove -1 <= before.height() - after.height() <= 1
     branch(branch(outer, top, before), middle, branch(after, item, right))
   } else if right.height() > left.height() + 1 {
     :node(Node { left: inner, item: top, right: outer, .. }) = take right else never
+    prove -1 <= outer.height() - inner.height() <= 1
     if outer.height() >= inner.height() { return branch(branch(left, item, inner), top, outer) }
     :node(Node { left: before, item: middle, right: after, .. }) = take inner else never
+    prove -1 <= before.height() - after.height() <= 1
     branch(branch(left, item, before), middle, branch(after, top, outer))
   } else {
     branch(left, item, right)

@@ -20,6 +20,8 @@ pub type View<T: Item> { pub readonly source: Source<T>, pub readonly hides_dele
   claim if @source is :tallied(items, live_before) { is_tally(live_before, items) }
 
 pub spec fn View.items(self) -> [T] {
+  opaque
+
   match @source {
     :plain(items) | :tallied(items, _) => items
     :tree(tree) => tree.items()
@@ -39,6 +41,7 @@ pub spec fn is_tally<T: Item>(live_before: [Size], items: [T]) -> Bool {
 pub fn View.new(source: Source<T>, hides_deleted: Bool) -> View<T> {
   require source.tally_fits()
   proved require if source is :tallied(items, live_before) { is_tally(live_before, items) }
+  claim identical(result.source, source) and result.hides_deleted == hides_deleted
 
   View { source, hides_deleted }
 }
@@ -62,6 +65,8 @@ pub fn tally<T: Item>(items: [T]) -> Tally {
 }
 
 pub fn View.size(self) -> Size {
+  claim result == @items().size
+
   match @source {
     :plain(items) | :tallied(items, _) => items.size
     :tree(tree) => tree.size()
@@ -70,6 +75,7 @@ pub fn View.size(self) -> Size {
 
 pub fn View.key_at(self, at: Size) -> [u8] {
   require at < @size()
+  claim result == @items()[at].key()
 
   match @source {
     :plain(items) | :tallied(items, _) => items[at].key()
