@@ -16,7 +16,8 @@ pub type Level<T: Item> { view: View<T>, start: Size, end: Size } where start <=
 
 // Whether this is the query's level of a sorted list. Rows are only claimed to be right if it is.
 pub spec fn Level.answers(self, query: Query) -> Bool {
-  rules.is_in_order(@view.items())
+  @view.is_sound()
+    and rules.is_in_order(@view.items())
     and runs.is_run_of(@view.items(), query.prefix, @start, @end)
     and @view.hides_deleted == query.hide_deleted
 }

@@ -17,7 +17,6 @@ pub fn Source.tally_fits(self) -> Bool {
 
 pub type View<T: Item> { pub readonly source: Source<T>, pub readonly hides_deleted: Bool }
   where source.tally_fits()
-  claim if @source is :tallied(items, live_before) { is_tally(live_before, items) }
 
 pub spec fn View.items(self) -> [T] {
   opaque
@@ -26,6 +25,12 @@ pub spec fn View.items(self) -> [T] {
     :plain(items) | :tallied(items, _) => items
     :tree(tree) => tree.items()
   }
+}
+
+// The claims below have this as a condition. As a `proved require` of `View.new`, it would make
+// each importer's release prove the whole listing again.
+pub spec fn View.is_sound(self) -> Bool {
+  if @source is :tallied(items, live_before) { is_tally(live_before, items) }
 }
 
 pub spec fn View.shows(self, at: Int) -> Bool {
@@ -40,7 +45,6 @@ pub spec fn is_tally<T: Item>(live_before: [Size], items: [T]) -> Bool {
 
 pub fn View.new(source: Source<T>, hides_deleted: Bool) -> View<T> {
   require source.tally_fits()
-  proved require if source is :tallied(items, live_before) { is_tally(live_before, items) }
   claim identical(result.source, source) and result.hides_deleted == hides_deleted
 
   View { source, hides_deleted }
@@ -130,8 +134,10 @@ pub fn View.run_start(self, start: Size, end: Size, belongs: fn(T) -> Bool) -> S
 pub fn View.first_visible(self, start: Size, end: Size) -> Size? {
   require start <= end <= @size()
   claim if result is some(first) { start <= first < end }
-  claim if result is some(first) { @shows(first) }
-  claim every at in start..(result else end) { not @shows(at) }
+  claim if @is_sound() and result is some(first) { @shows(first) }
+  claim if @is_sound() {
+    every at in start..(result else end) { not @shows(at) }
+  }
 
   if start == end { return none }
   if not @hides_deleted { return start }
@@ -150,9 +156,9 @@ pub fn View.first_visible(self, start: Size, end: Size) -> Size? {
 pub fn View.last_visible(self, start: Size, end: Size) -> Size? {
   require start <= end <= @size()
   claim if result is some(last) { start <= last < end }
-  claim if result is some(last) { @shows(last) }
+  claim if @is_sound() and result is some(last) { @shows(last) }
   claim every at in start..end {
-    if @shows(at) { result is some(last) and at <= last }
+    if @is_sound() and @shows(at) { result is some(last) and at <= last }
   }
 
   if start == end { return none }
@@ -170,7 +176,9 @@ pub fn View.last_visible(self, start: Size, end: Size) -> Size? {
 
 pub fn View.count_visible(self, start: Size, end: Size) -> Size {
   require start <= end <= @size()
-  claim result == @items()[start..end].count(item => not (@hides_deleted and item.is_deleted()))
+  claim if @is_sound() {
+    result == @items()[start..end].count(item => not (@hides_deleted and item.is_deleted()))
+  }
 
   if not @hides_deleted { return end - start }
   match @source {
