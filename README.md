@@ -48,6 +48,46 @@ Otherwise, `index = folders.Index.new(items)` checks the order and tallies the d
 | Building an Index | 15 ms |
 | Paging through a million entries, 1,000 at a time | 19 ms forward, 27 ms backward |
 
+## A store that changes
+A `Store` keeps its items in order while you put and remove them. Its pages always leap, as an Index's do, even straight after a change.
+
+```stet
+import local/folders { Query, Store }
+
+fn main() {
+  var store = Store<Text>.empty()
+  for key in ["c", "a/2", "d/1", "a/1", "b"] { store.put(key) }
+
+  var query = Query { page_size: 2, count_descendants: true }
+  loop {
+    page = store.list(query)
+    for row in page.rows { Console.print("{row.name.utf8_lossy()} {row.descendants else 1}") }
+    query.marker = page.next else break
+
+    // The marker still works after these.
+    store.put("d/2")
+    store.remove("c")
+    for key in store.remove_prefix("a/") { Console.print("removed {key}") }
+  }
+}
+```
+That prints `a/ 2`, `b 1`, `removed a/1`, `removed a/2` and `d/ 2`.
+
+| Call | What it does |
+|-|-|
+| `Store<T>.empty()`, `Store.new(items)` | Starts empty, or from a sorted list. An unsorted one fails with `OutOfOrder`. |
+| `put(item)` | Puts the item in its place, and returns the items with exactly that key, which it replaces. A deleted item is kept too, and hides its key. |
+| `remove(key)` | Takes out the items with exactly that key, and returns them. |
+| `remove_prefix(prefix)` | Takes out the items whose keys start with it, and returns them. The empty prefix empties the store. |
+| `get(key)` | Returns the first live item with that key, or else the first deleted one, or else none. |
+| `list(query)` | Returns a page. A row's `position` is among the items held now, so use it before the next change. |
+| `size()`, `item_at(position)` | Return the number of items, and the one at a position or none. |
+| `items()`, `into_items()` | Return all the items as a sorted list, by copying them or by giving up the store. |
+
+Only `list` hides deleted items, and every list that's returned is in order. A page borrows its rows' names from the store, so to delete a folder that you've listed, first make `name = copy row.name`. Like an Index, a Store can hold Texts but not Strs.
+
+If the store changes between your pages, you see no row twice, and miss none that was visible throughout. A row that comes or goes meanwhile may be seen or not. A joined folder is the same row even if its chain has grown or shrunk.
+
 ## What's proved
 For any type of item, any query and any list that's sorted by its keys' bytes:
 - Paging through an unchanged list, forward or backward, comes to an end and yields each entry and each folder exactly once, in order. Exactly one row leads to each visible item under the prefix.

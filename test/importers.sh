@@ -1,5 +1,5 @@
 #!/bin/sh
-# Adds the package to a new project, as a user would, and releases and runs two programs there.
+# Adds the package to a new project, as a user would, and releases and runs three programs there.
 # The tests and the demo can't show that this works, since they're part of the package's project.
 # An importer's release proves `must not panic` again, for its own items and with fewer claims.
 set -eu
@@ -13,15 +13,22 @@ stet new . tool empty
 rm -f src/main.tests
 stet add "$package" local/folders
 
-# The first is README.md's example.
-sed -n '/^```stet$/,/^```$/p' "$package/README.md" | sed '/^```/d' > src/main.stet
+# The first two are README.md's examples.
+example() {
+  awk -v wanted="$1" '/^```/ { inside = $0 == "```stet" && ++seen == wanted; next } inside' \
+    "$package/README.md"
+}
 
-# The second calls every public function, with a type of its own, and allows no panic anywhere.
+mkdir src/store
+example 1 > src/main.stet
+example 2 > src/store/main.stet
+
+# The third calls every public function, with a type of its own, and allows no panic anywhere.
 mkdir src/strict
 cat > src/strict/main.stet <<'END'
 must not panic
 
-import local/folders { Index, Item, Page, Query }
+import local/folders { Index, Item, Page, Query, Store }
 
 data File { path: Text, deleted: Bool = false }
 
@@ -42,18 +49,36 @@ fn main() {
   index = Index.new(files)
   print(index.list(query))
   folders.check_order(index.into_items().reversed()) catch e { Console.print("{e}") }
+
+  var store = Store.new(files)
+  store.put(File { path: "c/d" })
+  store.remove("a/a")
+  name = copy (store.list(query).rows.first() else return).name
+  store.remove_prefix(name)
+  print(store.list(query))
+  Console.print("{store.get("c/d")?.path else ""} {store.item_at(0)?.path else ""} {store.size()}")
+  Console.print("{store.items() == store.into_items()} {Store<File>.empty().size()}")
 }
 END
 
 stet release
 out/main > printed
+out/store >> printed
 out/strict >> printed
 diff - printed <<'END'
 entry a
 folder a/
 folder b/
 entry z
+a/ 2
+b 1
+removed a/1
+removed a/2
+d/ 2
 a/b/ 1
 a/b/ 1
 the key of item 1 sorts before the one that it follows
+c/ 1
+c/d c/d 1
+true 0
 END
