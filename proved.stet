@@ -2,6 +2,7 @@
 // that caller ends up with.
 
 import ./folders { Index, Item, Page, Query, Row, Store }
+import ./src/lemmas/changes { are_distinct, has_row, identity, is_ahead, names_are_markers }
 import ./src/lemmas/order
 import ./src/lemmas/pages
 import ./src/lemmas/walks
@@ -11,14 +12,6 @@ import ./src/rules { Listing }
 spec fn is_whole<T: Item>(rows: [Row], listing: Listing<T>) -> Bool {
   listing.are_rows(rows) and every at in 0..listing.items.size {
     if listing.shows(at) { listing.has_row_for(rows, at) }
-  }
-}
-
-// A row's name works as a marker for that row, even if it was joined.
-proof fn names_are_markers<T: Item>(listing: Listing<T>, rows: [Row]) {
-  require listing.are_rows(rows)
-  claim every row in rows {
-    listing.shows(row.position) and listing.name_of(row.name) == listing.name_at(row.position)
   }
 }
 
@@ -81,6 +74,45 @@ pub fn page_backward<T: Item>(items: [T], query: Query) -> List<Row> {
     prove listing.are_rows(rows)
     cursor.marker = page.previous else return rows
   }
+}
+
+// Pages on from the query's marker, forward or backward, while a Store changes in any way at all.
+// `states` has what it holds at each page. Returns the rows seen, and whether the paging reached
+// its end before the states ran out. `name` is that of any row.
+pub fn page_through_changes<T: Item + Owned>(
+  states: [Store<T>],
+  query: Query,
+  name: [u8],
+) -> (List<Row>, Bool) {
+  from states
+  spec is_owed = is_ahead(name, query.marker, query)
+    and every store in states { has_row(store.contents(), name, query) }
+  claim are_distinct(result.0, query)
+  claim if result.1 and is_owed {
+    any row in result.0 { identity(row, query) == name }
+  }
+
+  var rows = List<Row>(), cursor = query
+  for store in states {
+    invariant identical(cursor, Query { ..query, marker: cursor.marker })
+    invariant are_distinct(rows, query)
+    invariant every row in rows { not is_ahead(identity(row, query), cursor.marker, query) }
+    invariant if is_owed {
+      is_ahead(name, cursor.marker, query) or any row in rows { identity(row, query) == name }
+    }
+
+    page = store.list(cursor)
+    proof changes.page_moves_on(page, store.contents(), cursor)
+    proof if is_owed and is_ahead(name, cursor.marker, query) {
+      changes.page_skips_nothing(page, store.contents(), cursor, name)
+    }
+
+    rows.extend(page.rows)
+    onward = if cursor.marker is :first | :after(_) { page.next } else { page.previous }
+    cursor.marker = onward else return (rows, true)
+  }
+
+  (rows, false)
 }
 
 // This also shows that rules.stet leaves nothing about a page open.
@@ -198,6 +230,18 @@ pub proof fn key_is_entry_and_folder<T: Item>(
         row.kind is :folder and row.name.starts_with(folder)
       }
   }
+}
+
+// Whatever is put can be looked up, and no item with another key is lost or handed back.
+pub fn put_harms_nothing_else<T: Item + Owned>(edit store: Store<T>, take item: T) -> List<T> {
+  spec key = (old item).key()
+  claim identical(store.get(key), old item)
+  claim every other in result { other.key() == key }
+  claim every other in (old store).contents() {
+    other.key() == key or any kept in store.contents() { identical(kept, other) }
+  }
+
+  store.put(item)
 }
 
 // A claim about calls has to name the code that answers them, so the next three use this type.
