@@ -145,6 +145,7 @@ pub fn View.first_visible(self, start: Size, end: Size) -> Size? {
     :plain(items) => start + try items[start..end].find_where(item => not item.is_deleted())
     :tallied(_, live_before) => {
       live_so_far = live_before[start]
+      if live_before[start + 1] != live_so_far { return start }  // The usual case needs no search.
       rise = search.run_end(live_before, start + 1, end + 1, live => live == live_so_far)
       if rise <= end { rise - 1 } else { none }
     }
