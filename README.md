@@ -37,9 +37,9 @@ Items can be Texts, Strs, or your own type with a line for the trait `Item`, whi
 A `Page` has its `rows` in order of name, and the markers `previous` and `next`, each of which is none if there's nothing more that way. A marker holds a name and not a position, so it still works after the list has changed. A `Row` has a `kind` (`:entry` or `:folder`), a full `name`, the `position` of its first visible item in your list, and its `descendants`.
 
 ## Counts and deleted items
-`list` needs no setup, so it suits a list that keeps changing. But while `hide_deleted` is true, as it is by default, it reads past each deleted item that it meets, and a count reads the whole folder, even if nothing in it is deleted. If you never delete items, set `hide_deleted: false`, and counts leap too.
+`list` needs no setup. But while `hide_deleted` is true, as it is by default, it reads past each deleted item that it meets, and a count reads the whole folder, even if nothing in it is deleted. If you never delete items, set `hide_deleted: false`, and counts leap too.
 
-Otherwise, `index = folders.Index.new(items)` checks the order and tallies the deleted items once, at 8 bytes an item. It keeps the items, so they can be Texts but not Strs. `index.list(query)` then gives the same pages, and always leaps. `index.items` reads the items, and `index.into_items()` gives them back.
+Otherwise, `index = folders.Index.new(items)` checks the order and tallies the deleted items once, at 8 bytes an item. It keeps the items, so they can be Texts but not Strs. `index.list(query)` then gives the same pages, and always leaps. `index.items` reads the items, and `index.into_items()` gives them back. If they change often, use a Store.
 
 | On a million keys, on one core | Time |
 |-|-:|
@@ -88,6 +88,18 @@ Only `list` hides deleted items, and every list that's returned is in order. A p
 
 If the store changes between your pages, you see no row twice, and miss none that was visible throughout. A row that comes or goes meanwhile may be seen or not. A joined folder is the same row even if its chain has grown or shrunk.
 
+A Store is a balanced tree, at about 60 bytes an item more than a list, and frees an item's memory as it's taken out. Each row of a page takes a few searches, so an Index is faster for items that don't change.
+
+| A Store of a million keys, on one core | Time |
+|-|-:|
+| A put or a removal, at a random place | 3 to 4 µs |
+| A lookup, or reading a position, at random | 3 µs, or 1 µs |
+| A change, and then a page of 10 counted folders | 13 µs |
+| Building it from a sorted list | 40 ms |
+| Building it by puts, in ascending or descending order | 0.6 s, or 0.7 s |
+| Removing all of its 100 folders, each by its prefix | 80 ms |
+| Paging through a million entries, 1,000 at a time | 0.4 s |
+
 ## What's proved
 For any type of item, any query and any list that's sorted by its keys' bytes:
 - Paging through an unchanged list, forward or backward, comes to an end and yields each entry and each folder exactly once, in order. Exactly one row leads to each visible item under the prefix.
@@ -99,16 +111,24 @@ For any type of item, any query and any list that's sorted by its keys' bytes:
 
 An Index is proved to give exactly the page that `list` does, and `into_items` to give the same items back. `check_order` and `Index.new` succeed exactly when the keys are sorted, and otherwise report the first one that's out of order. Even on a list that isn't sorted, each call of `list` ends and doesn't panic, though paging through it may never end.
 
-Of leaping, just this is proved, for one sample type of item: `index.list` never calls `is_deleted`, and nor does `list` when it hides nothing.
+For a Store of any type of item, after any changes:
+- Its items are in order, and each page is exactly the one that `list` gives for them. `Store.new` succeeds exactly when the keys are sorted.
+- `put`, `remove` and `remove_prefix` hand back exactly the items that they name, in order, and leave every other item as it was. An item that's put is in its place, and is what a lookup of its key gives.
+- `get`, `size`, `item_at`, `items` and `into_items` give what the table above says.
+- However it changes between pages, paging forward or backward shows no row twice. Once the paging ends, it has shown every row that was visible at each page. It needn't end if keys keep arriving ahead of it.
+- Its tree is balanced.
 
-The proofs take an item's `key` and `is_deleted` as given, and suppose that they return. They cover `list` only if you keep the list sorted, which it doesn't check. src/rules.stet defines a right page, and proved.stet has the claims about paging.
+Of leaping, just this is proved, for one sample type of item: `index.list` and `store.list` never call `is_deleted`, and nor does `list` when it hides nothing.
+
+The proofs take an item's `key` and `is_deleted` as given, and suppose that they return. They cover `list` only if you keep the list sorted, which it doesn't check. src/rules.stet defines a right page, proved.stet has the claims about paging, and folders.stet those about changes.
 
 ## What's only tested
 - That a listing leaps. A proof of its cost would need every `Item` to promise what its `key` costs.
-  - tests/leaps.tests limits a page to less than a tenth of the steps that it takes to pass over one run of 20,000 items. It tries large folders, long runs of entries, repeated keys and deleted items, with each option and kind of marker and with seven prefixes, by `list` and by an Index.
+  - tests/leaps.tests limits a page to less than a tenth of the steps that it takes to pass over one run of 20,000 items. It tries large folders, long runs of entries, repeated keys and deleted items, with each option and kind of marker and with seven prefixes, by `list`, by an Index and by a Store, and a Store's lookups too.
   - test/million.stet times pages, and paging from end to end, on a million keys.
   - src/search.tests counts the searches' reads.
-- That a program which imports the package can be released, even under `must not panic`. test/importers.sh releases the example above, and a program that calls every public function.
+- That a Store's changes are quick, and that its memory follows its items. test/changes.stet times changes and pages on a million keys, and makes two million puts and removals within 512 KB.
+- That a program which imports the package can be released, even under `must not panic`. test/importers.sh releases the two examples above, and a program that calls every public function.
 - That a Text's or a Str's key is its bytes, a `Query`'s defaults, and the wording of `OutOfOrder`.
 
-Pages are also compared with those of a slow, plain version, on generated stores and on every store that can be made of seven awkward keys.
+Pages are also compared with those of a slow, plain version, on generated stores and on every store that can be made of seven awkward keys. So are a Store's answers, after generated changes.

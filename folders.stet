@@ -78,7 +78,7 @@ pub data Page {
 // left to `check_order`. If they aren't, rows may be missed or repeated, and paging may never end.
 //
 // To hide deleted items, this reads past each one that it meets, and to count what's left it reads
-// the whole folder. An Index does neither.
+// the whole folder. An Index or a Store does neither.
 pub fn list<T: Item>(items: [T], query: Query) -> Page {
   from items
   claim terminates
@@ -134,7 +134,7 @@ pub fn Index.list(self, query: Query) -> Page {
   Level.new(View.new(:tallied(@items, @live_before), query.hide_deleted), query.prefix).page(query)
 }
 
-// Gives the items back, so that they can be changed.
+// Gives the items back, so that they can be changed. If that happens often, use a Store.
 pub fn Index.into_items(take self) -> List<T> {
   claim identical(result, old @items)
 

@@ -9,7 +9,8 @@ import ./plain { Object }
 
 const run_size = 20_000
 
-// This is about four times what the costliest page below needs, and a tenth of a pass over one run.
+// This is a tenth of a pass over one run. It's about four times what the costliest page of a list
+// needs, and a little more than a Store's does, whose searches each start from the top of its tree.
 // The limit on memory is for a copy of a run, which needn't count as a loop.
 const page_limits = tasks.Limits { cpu: :total(15us), memory: 64 << 10 }
 
