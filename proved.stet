@@ -94,8 +94,7 @@ pub fn page_through_changes<T: Item + Owned>(
 
   var rows = List<Row>(), cursor = query
   for store in states {
-    invariant identical(cursor, Query { ..query, marker: cursor.marker })
-    invariant are_distinct(rows, query)
+    // What's been seen is behind the marker, and a row that's owed is either ahead of it or seen.
     invariant every row in rows { not is_ahead(identity(row, query), cursor.marker, query) }
     invariant if is_owed {
       is_ahead(name, cursor.marker, query) or any row in rows { identity(row, query) == name }

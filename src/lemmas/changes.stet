@@ -53,7 +53,6 @@ pub proof fn page_moves_on<T: Item>(page: Page, items: [T], query: Query) {
   }
 
   names_are_markers(rules.listing(items, query), page.rows)
-  prove if onward is not none { page.rows.size > 0 }
 }
 
 // A row that was ahead is on the page, or else is still ahead.

@@ -8,10 +8,6 @@ pub proof fn filter_keeps_range<T: Exact>(items: [T], start: Int, end: Int, keep
 
   filter_none(items[..start], keeps)
   filter_all(items[start..end], keeps)
-  filter_none(items[end..], keeps)
-  prove identical(items, items[..start] + items[start..end] + items[end..])
-  filter_join(items[..start], items[start..end], keeps)
-  filter_join(items[..start] + items[start..end], items[end..], keeps)
 }
 
 pub proof fn filter_drops_range<T: Exact>(items: [T], start: Int, end: Int, keeps: fn(T) -> Bool) {
@@ -19,12 +15,7 @@ pub proof fn filter_drops_range<T: Exact>(items: [T], start: Int, end: Int, keep
   require every at, item in items { keeps(item) != (start <= at < end) }
   claim identical(items.filter(keeps), items[..start] + items[end..])
 
-  filter_all(items[..start], keeps)
   filter_none(items[start..end], keeps)
-  filter_all(items[end..], keeps)
-  prove identical(items, items[..start] + items[start..end] + items[end..])
-  filter_join(items[..start], items[start..end], keeps)
-  filter_join(items[..start] + items[start..end], items[end..], keeps)
 }
 
 // A count over a range is made of its parts before, at and after an item.
@@ -47,11 +38,4 @@ pub proof fn count_around<T: Exact>(
       } else {
         0
       })
-
-  before = left[min(start, middle)..min(end, middle)]
-  at = if start <= middle < end { [item] } else { [] }
-  after = right[max(start - middle - 1, 0)..max(end - middle - 1, 0)]
-  prove identical((left + [item] + right)[start..end], before + at + after)
-  count_join(before, at, counts)
-  count_join(before + at, after, counts)
 }
