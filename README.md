@@ -52,7 +52,8 @@ Otherwise, `index = folders.Index.new(items)` checks the order and tallies the d
 A `Store` keeps its items in order while you put and remove them. Its pages always leap, as an Index's do, even straight after a change.
 
 ```stet
-import local/folders { Query, Store }
+import local/folders { Query }
+import local/folders/store { Store }
 
 fn main() {
   var store = Store<Text>.empty()
@@ -84,7 +85,7 @@ That prints `a/ 2`, `b 1`, `removed a/1`, `removed a/2` and `d/ 2`.
 | `size()`, `item_at(position)` | Return the number of items, and the one at a position or none. |
 | `items()`, `into_items()` | Return all the items as a sorted list, by copying them or by giving up the store. |
 
-Only `list` hides deleted items, and every list that's returned is in order. A page borrows its rows' names from the store, so to delete a folder that you've listed, first make `name = copy row.name`. Like an Index, a Store can hold Texts but not Strs.
+Only `list` hides deleted items, and every list that's returned is in order. A page borrows its rows' names from the store, so to delete a folder that you've listed, first make `name = copy row.name`. Like an Index, a Store can hold Texts but not Strs. It stops as a full List would, at 2^48 items, so a program that uses one and bans opt-outs has to allow `prelude.out_of_memory`.
 
 If the store changes between your pages, you see no row twice, and miss none that was visible throughout. A row that comes or goes meanwhile may be seen or not. A joined folder is the same row even if its chain has grown or shrunk.
 
@@ -120,7 +121,7 @@ For a Store of any type of item, after any changes:
 
 Of leaping, just this is proved, for one sample type of item: `index.list` and `store.list` never call `is_deleted`, and nor does `list` when it hides nothing.
 
-The proofs take an item's `key` and `is_deleted` as given, and suppose that they return. They cover `list` only if you keep the list sorted, which it doesn't check. src/rules.stet defines a right page, proved.stet has the claims about paging, and folders.stet those about changes.
+The proofs take an item's `key` and `is_deleted` as given, and suppose that they return. They cover `list` only if you keep the list sorted, which it doesn't check. src/rules.stet defines a right page, proved.stet has the claims about paging, and store.stet those about changes.
 
 ## What's only tested
 - That a listing leaps. A proof of its cost would need every `Item` to promise what its `key` costs.
@@ -128,7 +129,7 @@ The proofs take an item's `key` and `is_deleted` as given, and suppose that they
   - test/million.stet times pages, and paging from end to end, on a million keys.
   - src/search.tests counts the searches' reads.
 - That a Store's changes are quick, and that its memory follows its items. test/changes.stet times changes and pages on a million keys, and makes two million puts and removals within 512 KB.
-- That a program which imports the package can be released, even under `must not panic`. test/importers.sh releases the two examples above, and a program that calls every public function.
+- That a program which imports the package can be released, even under `must not panic`. test/importers.sh releases the two examples above, a program that calls every public function, and one with no Store that bans opt-outs.
 - That a Text's or a Str's key is its bytes, a `Query`'s defaults, and the wording of `OutOfOrder`.
 
 Pages are also compared with those of a slow, plain version, on generated stores and on every store that can be made of seven awkward keys. So are a Store's answers, after generated changes.

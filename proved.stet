@@ -1,7 +1,8 @@
 // This file is only here for its proofs. It pages through a list as a caller would, and claims what
 // that caller ends up with.
 
-import ./folders { Index, Item, Page, Query, Row, Store }
+import ./folders { Index, Item, Page, Query, Row }
+import ./store { Store }
 import ./src/lemmas/changes { are_distinct, has_row, identity, is_ahead, names_are_markers }
 import ./src/lemmas/order
 import ./src/lemmas/pages

@@ -1,4 +1,5 @@
-// Keeps a list of items in a balanced tree, so that any position is quick to reach or change.
+// Keeps a list of items in a balanced tree, so that any position is quick to reach or change. This
+// module reads one, and edits.stet makes and changes one.
 //
 // It's an AVL tree: the heights of a node's two sides differ by at most one. It goes by positions,
 // and knows nothing of keys.
@@ -7,10 +8,10 @@ import ../folders { Item }
 import ./lemmas/lists
 
 // A balanced tree of this height would have more items than a list can.
-const max_height = 70
+pub const max_height = 70
 
-type Height = Int where 0 <= it <= max_height
-type Count = Int where 0 <= it <= Size.max_items()
+pub type Height = Int where 0 <= it <= max_height
+pub type Count = Int where 0 <= it <= Size.max_items()
 
 pub type Tree<T: Item> = empty | node(Node<T>)
 
@@ -31,6 +32,37 @@ pub type Node<T: Item> {
   // A `where` couldn't say this, since an importer's release can't follow it through a recursion.
   claim -1 <= @left.height() - @right.height() <= 1
 
+// Makes a node. Its caller works out the size and the height, and so deals with a full tree.
+pub fn Tree.branch(
+  take left: Tree<T>,
+  take item: T,
+  take right: Tree<T>,
+  size: Count,
+  height: Height,
+) -> Tree<T> {
+  require size == left.size() + 1 + right.size(), height == max(left.height(), right.height()) + 1
+  proved require -1 <= left.height() - right.height() <= 1
+  claim result.size() == size and result.height() == height
+  claim identical(result.items(), (old left).items() + [old item] + (old right).items())
+
+  is_live = not item.is_deleted()
+  live = left.live() + Int(is_live) + right.live()
+  :node(Node { left, item, is_live, right, size, live, height })
+}
+
+// Takes the top node apart, into its left side, its item and its right side.
+pub inline fn Tree.into_parts(take self) -> (Tree<T>, T, Tree<T>) {
+  require @height() > 0
+  spec whole = old self
+  claim result.0.size() + 1 + result.2.size() == whole.size()
+  claim max(result.0.height(), result.2.height()) + 1 == whole.height()
+  claim -1 <= result.0.height() - result.2.height() <= 1
+  claim identical(result.0.items() + [result.1] + result.2.items(), whole.items())
+
+  :node(Node { left, item, right, .. }) = take self else never
+  (left, item, right)
+}
+
 pub spec fn Tree.items(self) -> [T] {
   claim result.size == @size()
   claim result.count(item => not item.is_deleted()) == @live()
@@ -43,38 +75,14 @@ pub fn Tree.size(self) -> Count {
 }
 
 fn Tree.live(self) -> Count {
+  claim result <= @size()
+  claim result == if self is :node(node) { node.live } else { 0 }
+
   if self is :node(node) { node.live } else { 0 }
 }
 
-fn Tree.height(self) -> Height {
+pub fn Tree.height(self) -> Height {
   if self is :node(node) { node.height } else { 0 }
-}
-
-// Takes a step for each item.
-pub fn Tree.of(take items: List<T>) -> Tree<T> {
-  claim identical(result.items(), old items)
-
-  take_last(edit items, max_height + 1)
-}
-
-// Moves items from the end of a list to a tree, until that has the height or the list is empty.
-fn take_last<T: Item>(edit items: List<T>, height: Int) -> Tree<T> {
-  require 0 <= height <= max_height + 1
-  decreases height
-  claim identical(items + result.items(), old items)
-  claim items.is_empty() or result.height() == height
-
-  var tree: Tree<T> = :empty
-  for level in 0..height {
-    invariant identical(items + tree.items(), old items)
-    invariant items.is_empty() or tree.height() == level
-
-    item = items.pop() else break
-    left = take_last(edit items, level)
-    tree = join(left, item, tree)
-  }
-
-  tree
 }
 
 pub fn Tree.item_at(self, at: Size) -> read T {
@@ -191,133 +199,4 @@ pub fn Tree.move_to(take self, edit list: List<T>) {
   left.move_to(edit list)
   list.push(item)
   right.move_to(edit list)
-}
-
-// Returns the tree with one more item, which has the position `at`.
-pub fn Tree.with_item(take self, at: Size, take added: T) -> Tree<T> {
-  require at <= @size()
-  spec before = (old self).items()
-  decreases @height()
-  claim identical(result.items(), before[..at] + [old added] + before[at..])
-
-  :node(Node { left, item, right, .. }) = take self else return branch(:empty, added, :empty)
-  middle = left.size()
-  if at <= middle {
-    join(left.with_item(at, added), item, right)
-  } else {
-    join(left, item, right.with_item(at - middle - 1, added))
-  }
-}
-
-// Moves the items in start..end to the end of a list, in order, and returns what's left. Only the
-// nodes on the paths to the two ends of the range are joined again.
-pub fn Tree.without(take self, start: Size, end: Size, edit removed: List<T>) -> Tree<T> {
-  require start <= end <= @size()
-  spec before = (old self).items()
-  decreases @height()
-  claim result.size() == (old self).size() - (end - start)
-  claim identical(result.items(), before[..start] + before[end..])
-  claim identical(removed, old removed + before[start..end])
-
-  if start == end { return self }
-  :node(Node { left, item, right, .. }) = take self else never
-  middle = left.size()
-  left_kept = left.without(min(start, middle), min(end, middle), edit removed)
-  (right_start, right_end) = (max(start - middle - 1, 0), max(end - middle - 1, 0))
-  if start <= middle < end {
-    removed.push(item)
-    concatenate(left_kept, right.without(right_start, right_end, edit removed))
-  } else {
-    join(left_kept, item, right.without(right_start, right_end, edit removed))
-  }
-}
-
-fn concatenate<T: Item>(take left: Tree<T>, take right: Tree<T>) -> Tree<T> {
-  claim result.size() == (old left).size() + (old right).size()
-  claim identical(result.items(), (old left).items() + (old right).items())
-
-  :node(node) = take right else return left
-  (first, rest) = node.split_first()
-  join(left, first, rest)
-}
-
-fn Node.split_first(take self) -> (T, Tree<T>) {
-  decreases @height
-  claim result.1.size() == old @size - 1
-  claim identical(
-    [result.0] + result.1.items(),
-    (old @left).items() + [old @item] + (old @right).items(),
-  )
-
-  Node { left, item, right, .. } = take self
-  :node(node) = take left else return (item, right)
-  (first, rest) = node.split_first()
-  (first, join(rest, item, right))
-}
-
-// Joining two trees adds a level to the taller one, unless a rotation takes that away.
-spec fn is_joined_height(height: Int, left: Int, right: Int) -> Bool {
-  height == max(left, right) + 1 or (height == max(left, right) and not -1 <= left - right <= 1)
-}
-
-// Puts an item between two trees of any heights. It takes a step for each level that they differ
-// by.
-fn join<T: Item>(take left: Tree<T>, take item: T, take right: Tree<T>) -> Tree<T> {
-  decreases left.height() + right.height()
-  claim result.size() == (old left).size() + 1 + (old right).size()
-  claim identical(result.items(), (old left).items() + [old item] + (old right).items())
-  claim is_joined_height(result.height(), (old left).height(), (old right).height())
-
-  if left.height() > right.height() + 1 {
-    :node(Node { left: outer, item: top, right: inner, .. }) = take left else never
-    prove -1 <= outer.height() - inner.height() <= 1
-    balance(outer, top, join(inner, item, right))
-  } else if right.height() > left.height() + 1 {
-    :node(Node { left: inner, item: top, right: outer, .. }) = take right else never
-    prove -1 <= outer.height() - inner.height() <= 1
-    balance(join(left, item, inner), top, outer)
-  } else {
-    branch(left, item, right)
-  }
-}
-
-// Puts an item between two trees whose heights differ by at most two, and rotates if it's two.
-fn balance<T: Item>(take left: Tree<T>, take item: T, take right: Tree<T>) -> Tree<T> {
-  proved require -2 <= left.height() - right.height() <= 2
-  claim result.size() == (old left).size() + 1 + (old right).size()
-  claim identical(result.items(), (old left).items() + [old item] + (old right).items())
-  claim is_joined_height(result.height(), (old left).height(), (old right).height())
-
-  if left.height() > right.height() + 1 {
-    :node(Node { left: outer, item: top, right: inner, .. }) = take left else never
-    prove -1 <= outer.height() - inner.height() <= 1
-    if outer.height() >= inner.height() { return branch(outer, top, branch(inner, item, right)) }
-    :node(Node { left: before, item: middle, right: after, .. }) = take inner else never
-    prove -1 <= before.height() - after.height() <= 1
-    branch(branch(outer, top, before), middle, branch(after, item, right))
-  } else if right.height() > left.height() + 1 {
-    :node(Node { left: inner, item: top, right: outer, .. }) = take right else never
-    prove -1 <= outer.height() - inner.height() <= 1
-    if outer.height() >= inner.height() { return branch(branch(left, item, inner), top, outer) }
-    :node(Node { left: before, item: middle, right: after, .. }) = take inner else never
-    prove -1 <= before.height() - after.height() <= 1
-    branch(branch(left, item, before), middle, branch(after, top, outer))
-  } else {
-    branch(left, item, right)
-  }
-}
-
-// Puts an item between two trees that are already in balance.
-fn branch<T: Item>(take left: Tree<T>, take item: T, take right: Tree<T>) -> Tree<T> {
-  proved require -1 <= left.height() - right.height() <= 1
-  claim result.size() == (old left).size() + 1 + (old right).size()
-  claim identical(result.items(), (old left).items() + [old item] + (old right).items())
-  claim result.height() == max((old left).height(), (old right).height()) + 1
-
-  // A tree is full when a list would be, and stops the program in the same way.
-  size = Count.of(left.size() + 1 + right.size()) else out_of_memory()
-  height = Height.of(max(left.height(), right.height()) + 1) else out_of_memory()
-  is_live = not item.is_deleted()
-  live = left.live() + Int(is_live) + right.live()
-  :node(Node { left, item, is_live, right, size, live, height })
 }

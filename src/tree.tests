@@ -1,4 +1,5 @@
 import ../tests/plain { Object }
+import ./edits
 
 fn numbered(count: Size) -> List<Object> {
   List.filled_by(count, number => Object { key: "{number}".bytes, deleted: number % 3 == 0 })
@@ -20,7 +21,7 @@ fn is_balanced(tree: Tree<Object>) -> Bool {
 test "a tree of any size is balanced, and has its items in order" {
   for size in 0..130 {
     items = numbered(size)
-    tree = Tree.of(items)
+    tree = edits.tree_of(items)
     expect is_balanced(tree) and tree.size() == size
     for at, item in items { expect tree.item_at(at) == item }
     expect items_of(tree) == items
@@ -31,7 +32,7 @@ fn is_live(object: Object) -> Bool { not object.deleted }
 
 test "any range is searched and counted as a list's would be" (deleted: List<Bool>) {
   items = List.filled_by(deleted.size, at => Object { key: [], deleted: deleted[at] })
-  tree = Tree.of(items)
+  tree = edits.tree_of(items)
   for end in 0..=items.size {
     for start in 0..=end {
       range = items[start..end]
@@ -43,7 +44,7 @@ test "any range is searched and counted as a list's would be" (deleted: List<Boo
 }
 
 test "a partition point is found, wherever it is" {
-  tree = Tree.of(List.filled_by(20, at => Object { key: [u8(at)], deleted: false }))
+  tree = edits.tree_of(List.filled_by(20, at => Object { key: [u8(at)], deleted: false }))
   for end in 0..=tree.size() {
     for start in 0..=end {
       for point in start..=end {
@@ -64,7 +65,7 @@ test "removing any range leaves a balanced tree of the other items" {
     for end in 0..=size {
       for start in 0..=end {
         var removed = List<Object>()
-        rest = Tree<Object>.of(items).without(start, end, edit removed)
+        rest = edits.without(edits.tree_of<Object>(items), start, end, edit removed)
         expect removed == items[start..end] and is_balanced(rest)
         expect rest.live() == items.count(is_live) - removed.count(is_live)
         expect items_of(rest) == items[..start] + items[end..]
@@ -77,7 +78,7 @@ test "a tree stays balanced wherever items are added" (places: List<u8>) {
   var tree: Tree<Object> = :empty, model = List<Object>()
   for number, item in numbered(places.size) {
     at = Int(places[number]) % (model.size + 1)
-    tree = tree.with_item(at, item)
+    tree = edits.with_item(tree, at, item)
     model.insert(at, item)
     expect is_balanced(tree) and tree.live() == model.count(is_live)
   }

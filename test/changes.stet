@@ -1,9 +1,10 @@
 // Changes stores of a million keys, checks the answers, and checks that the changes stay quick and
 // that memory follows the items held.
 
-import folders { Item, Page, Query, Store }
+import folders { Item, Page, Query }
 import random
 import tasks
+import ../store { Store }
 
 const store_size = 1_000_000
 

@@ -28,7 +28,8 @@ mkdir src/strict
 cat > src/strict/main.stet <<'END'
 must not panic
 
-import local/folders { Index, Item, Page, Query, Store }
+import local/folders { Index, Item, Page, Query }
+import local/folders/store { Store }
 
 data File { path: Text, deleted: Bool = false }
 
@@ -60,6 +61,12 @@ fn main() {
   Console.print("{store.items() == store.into_items()} {Store<File>.empty().size()}")
 }
 END
+
+# A program that has no Store can ban opt-outs, as it could before there was one.
+sed -i.old '/^limits src\/main.stet$/a\
+  nobody may use other opt-outs' package.stet
+rm package.stet.old
+grep -q 'nobody may use' package.stet
 
 stet release
 out/main > printed

@@ -2,9 +2,10 @@
 // loop passes and not by a clock, so these give the same answer on any machine. They see a walk
 // over an Index's tally as well as one over the items.
 
-import folders { Index, Marker, Query, Store }
+import folders { Index, Marker, Query }
 import sim
 import tasks
+import ../store { Store }
 import ./plain { Object }
 
 const run_size = 20_000

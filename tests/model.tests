@@ -1,6 +1,7 @@
 // Compares the package with the plain version, on generated stores and on every small one.
 
-import folders { Index, Marker, Query, Store }
+import folders { Index, Marker, Query }
+import ../store { Store }
 import ./plain { Line, Object }
 
 // With few symbols, keys often share parts. Any of them may be the separator, so it's tried at both

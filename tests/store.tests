@@ -1,6 +1,7 @@
 // Tries a Store on examples.
 
-import folders { Item, OutOfOrder, Page, Query, Store }
+import folders { Item, OutOfOrder, Page, Query }
+import ../store { Store }
 
 // The version tells apart items that have the same key.
 data File { path: Text, deleted: Bool, version: Int = 0 }
