@@ -14,8 +14,6 @@ pub proof fn filter_drops_range<T: Exact>(items: [T], start: Int, end: Int, keep
   require 0 <= start <= end <= items.size
   require every at, item in items { keeps(item) != (start <= at < end) }
   claim identical(items.filter(keeps), items[..start] + items[end..])
-
-  filter_none(items[start..end], keeps)
 }
 
 // A count over a range is made of its parts before, at and after an item.
