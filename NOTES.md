@@ -1,18 +1,21 @@
 # Notes
 
 ## Open questions about the spec
-None.
+- What should happen when one row's name is longer than the whole byte limit? The ticket has a page stop before a row that would take it over, but then paging could never get past that row, which breaks rules 1 and 9. So for now it gets a page to itself, and that page is over the limit. Failing would keep the limit, but would hide the rows beyond it.
 
 ## Rules that must always hold
 1. When I page through a list that hasn't changed, in either direction, I see each entry and each folder exactly once, in order.
 2. I never see a hidden item, or a folder that has nothing visible in it.
 3. A key that is also a folder's name shows up both as an entry and as a folder.
-4. A page is full unless it's the last one that way, and it offers another page exactly when there's more to see.
+4. A page is full unless it's the last one that way, and it offers another page exactly when there's more to see. It's full when it has reached the page size, or when the next row would take it over the byte limit.
 5. A folder's count is the number of visible items beneath it, at any depth.
 6. Joining a chain of folders never takes me past anything that I could have seen.
 7. A huge folder doesn't slow down the listing that it's in: the items beneath it are leapt over, and not read. Only hiding deleted items without an Index or a Store reads more (see README.md).
 8. A change to a Store affects only the keys that it names, and afterwards every page is exactly what a plain listing of the Store's items would give.
 9. If the Store changes between my pages, forward or backward, I see no row twice, and I miss none that was visible throughout.
+10. A byte limit only shortens a page, at the end away from its marker. Each row that's left has the same kind, name, position and count as without it.
+11. A page's names never add up to more than its byte limit, unless the page is one row that's too long by itself.
+12. A program that gives no byte limit builds, and gets the same answers as fast, as if there were no such option.
 
 ## Other rules
 - The key "a/" is an entry inside the folder "a/", and not beside it. The key "a" is an entry beside that folder.
@@ -33,3 +36,6 @@ None.
 - A position in a Store is an item's place among all the items held now, deleted ones included.
 - A row that comes or goes during the paging may be seen or not. A joined folder is the same row even if its chain has since grown or shrunk.
 - A change, a lookup or reading one position costs about as much as a search, plus a little for each item handed back. A Store's memory follows the items held, and not the number of changes made.
+- The empty key takes up no bytes, so it fits on a page that has exactly reached its byte limit. It never shares a page with a row that's too long.
+- A chain is joined in full even if a shorter name would have fitted the byte limit.
+- A huge page size with a small byte limit costs about what a page of that few rows does. The folder that doesn't fit isn't counted.
