@@ -33,8 +33,13 @@ Items can be Texts, Strs, or your own type with a line for the trait `Item`, whi
 | `hide_deleted` | true | Lists as if the deleted items weren't there. |
 | `count_descendants` | false | Gives each folder the number of visible items beneath it, at any depth. |
 | `join_chains` | false | Lists a folder that holds only one folder as that one, so "a/" may become "a/b/c/". |
+| `byte_limit` | `no_byte_limit` | The most bytes that a page's names may add up to, from 1 up. `ByteLimit.of(n)` checks a number from outside. |
 
 A `Page` has its `rows` in order of name, and the markers `previous` and `next`, each of which is none if there's nothing more that way. A marker holds a name and not a position, so it still works after the list has changed. A `Row` has a `kind` (`:entry` or `:folder`), a full `name`, the `position` of its first visible item in your list, and its `descendants`.
+
+With a `byte_limit`, a row takes up the bytes of its whole `name`, with the prefix, a folder's separator and any joined chain. A page takes rows from its marker on, and stops before the one that would take it over the limit, or at the page size if that comes first.
+
+**A name that's longer than the limit gets a page to itself, which is over the limit.** Otherwise paging could never get past it. If a reply must never be too long, keep the limit at least as large as your longest key, or test the name on a page of one row.
 
 ## Counts and deleted items
 `list` needs no setup. But while `hide_deleted` is true, as it is by default, it reads past each deleted item that it meets, and a count reads the whole folder, even if nothing in it is deleted. If you never delete items, set `hide_deleted: false`, and counts leap too.

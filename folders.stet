@@ -28,6 +28,10 @@ pub Str is Item {
 }
 
 pub type PageSize = Int where it >= 1
+pub type ByteLimit = Int where it >= 1
+
+// This isn't none, or a bad number could get in as `ByteLimit.of(n)` and quietly lift the limit.
+pub const no_byte_limit: ByteLimit = Int.max_value()
 
 // Says which page to list. The bytes are a row's name, or any key, and stand for the whole row that
 // they fall in. That row is left out, and doesn't have to exist, so a marker still works after the
@@ -47,6 +51,9 @@ pub data Query {
   // If this is true, a folder whose only row would be another folder is listed as that one, so "a/"
   // may become "a/b/c/".
   join_chains: Bool = false,
+  // The most bytes that a page's names may add up to. A name that's longer than this by itself gets
+  // a page of its own, since paging couldn't get past it otherwise.
+  byte_limit: ByteLimit = no_byte_limit,
 }
 
 pub type Kind = entry | folder

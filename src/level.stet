@@ -3,7 +3,7 @@
 // In a sorted list, the keys that start with the same bytes are next to each other. So the level is
 // one run of the items, and each of its rows is a run inside that.
 
-import ../folders { Item, Kind, Marker, Page, Query, Row }
+import ../folders { Item, Kind, Marker, Page, Query, Row, no_byte_limit }
 import ./lemmas/runs
 import ./lemmas/walks
 import ./names
@@ -86,7 +86,18 @@ fn Level.locate(self, marker: [u8], query: Query) -> (Size, Size) {
   (start, @row_end(start, kind, name))
 }
 
+// Whether a name can join a page's rows, which have left `room` bytes of the limit. The first one
+// always can, or paging would never get past a name that's longer than the limit.
+fn fits(name: [u8], rows: [Row], room: Int) -> Bool { name.size <= room or rows.is_empty() }
+
+fn room_after(name: [u8], room: Int) -> Int {
+  if room == no_byte_limit { room } else { room - name.size }
+}
+
 // Both walks begin each row at a visible item, so a folder that has none never becomes a row.
+//
+// They do as little as they can for a row that doesn't fit, since a plain list may have to read its
+// items. Joining only lengthens a name, so they try it unjoined first, and they count last.
 fn Level.walk_forward(self, start: Size, query: Query) -> Stretch {
   from self
   require @start <= start <= @end
@@ -100,20 +111,28 @@ fn Level.walk_forward(self, start: Size, query: Query) -> Stretch {
     walks.shows_nothing(listing, result.end, @view.items().size)
   }
 
-  var rows = List<Row>(), end = start
+  var rows = List<Row>(), end = start, room: Int = query.byte_limit
   while rows.size < query.page_size {
     invariant start <= end <= @end and rows.size <= query.page_size
     invariant if is_sound { walks.is_stretch(listing, rows, start, end) }
 
     first = @view.first_visible(end, @end) else break
+    end = first  // If the page stops here, the hidden items before this aren't read again.
     (kind, name) = names.row_of(@view.key_at(first), query)
-    end = @row_end(first + 1, kind, name)
+    if not fits(name, rows, room) { break }
+
+    row_end = @row_end(first + 1, kind, name)
     proof if is_sound { walks.names_in_order(listing) }
     prove if is_sound {
-      runs.is_span_of_row(listing, first, end) and walks.is_gap(listing, end)
+      runs.is_span_of_row(listing, first, row_end) and walks.is_gap(listing, row_end)
     }
 
-    rows.push(@row(kind, name, first, end, query))
+    listed = @listed_name(kind, name, first, row_end, query)
+    if not fits(listed, rows, room) { break }
+
+    rows.push(@row(kind, listed, first, row_end, query))
+    room = room_after(listed, room)
+    end = row_end
   }
 
   Stretch { start, end, rows }
@@ -130,7 +149,7 @@ fn Level.walk_backward(self, end: Size, query: Query) -> Stretch {
     walks.shows_nothing(listing, 0, result.start)
   }
 
-  var rows = List<Row>(), start = end
+  var rows = List<Row>(), start = end, room: Int = query.byte_limit
   while rows.size < query.page_size {
     invariant @start <= start <= end and rows.size <= query.page_size
     invariant if is_sound {
@@ -140,24 +159,42 @@ fn Level.walk_backward(self, end: Size, query: Query) -> Stretch {
     }
 
     last = @view.last_visible(@start, start) else break
+    start = last + 1
     (kind, name) = names.row_of(@view.key_at(last), query)
-    start = @row_start(last, kind, name)
-    first = @view.first_visible(start, last) else last
+    if not fits(name, rows, room) { break }
+
+    row_start = @row_start(last, kind, name)
+    first = @view.first_visible(row_start, last) else last
     proof if is_sound { walks.names_in_order(listing) }
     prove if is_sound {
-      runs.is_span_of_row(listing, first, last + 1) and walks.is_gap(listing, start)
+      runs.is_span_of_row(listing, first, last + 1) and walks.is_gap(listing, row_start)
     }
 
-    rows.push(@row(kind, name, first, last + 1, query))
+    listed = @listed_name(kind, name, first, last + 1, query)
+    if not fits(listed, rows, room) { break }
+
+    rows.push(@row(kind, listed, first, last + 1, query))
+    room = room_after(listed, room)
+    start = row_start
   }
 
   rows.reverse()
   Stretch { start, end, rows }
 }
 
+// Returns the name of the row whose visible items are in first..end, with any chain joined to it.
+fn Level.listed_name(self, kind: Kind, name: [u8], first: Size, end: Size, query: Query) -> [u8] {
+  from self, name
+  require first < end <= @end
+
+  if kind is :entry or not query.join_chains { return name }
+  last = @view.last_visible(first + 1, end) else first
+  names.deepest_folder(name, @view.key_at(first), @view.key_at(last), query.separator)
+}
+
 // Makes the row whose visible items are in first..end. The one at `first` is visible.
 fn Level.row(self, kind: Kind, name: [u8], first: Size, end: Size, query: Query) -> Row {
-  from self, name
+  from name
   require first < end <= @end
   spec listing = rules.listing(@view.items(), query)
   spec is_sound = @answers(query)
@@ -176,11 +213,7 @@ fn Level.row(self, kind: Kind, name: [u8], first: Size, end: Size, query: Query)
 
   descendants = if query.count_descendants { @view.count_visible(first, end) } else { none }
   prove if is_sound and descendants is some(count) { count == listing.count_under(name) }
-  if not query.join_chains { return Row { kind, name, position: first, descendants } }
-
-  last = @view.last_visible(first + 1, end) else first
-  joined = names.deepest_folder(name, @view.key_at(first), @view.key_at(last), query.separator)
-  Row { kind, name: joined, position: first, descendants }
+  Row { kind, name, position: first, descendants }
 }
 
 // Leaps forward over what's left of a row.
