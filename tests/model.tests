@@ -26,6 +26,7 @@ data Request {
   hide_deleted: Bool,
   count_descendants: Bool,
   join_chains: Bool,
+  byte_limit: u8?,
 }
 
 fn bytes(word: [Symbol]) -> List<u8> { word.map(symbol => symbol.byte) }
@@ -57,6 +58,7 @@ fn query_of(prefix: [u8], request: Request) -> Query {
     hide_deleted: request.hide_deleted,
     count_descendants: request.count_descendants,
     join_chains: request.join_chains,
+    byte_limit: request.byte_limit.map(limit => Int(limit) % 12 + 1) else folders.no_byte_limit,
   }
 }
 
@@ -148,6 +150,19 @@ test "every small store is listed as the plain version lists it" {
         expect_plain_page(store, Query { ..query, marker: :after(key.bytes) })
         expect_plain_page(store, Query { ..query, marker: :before(key.bytes) })
       }
+    }
+  }
+}
+
+test "every small store is cut at a byte limit as the plain version cuts it" {
+  join_chains = each(false, true)
+  (prefix, byte_limit) = each(("", 1), ("", 3), ("", 5), ("", 8), ("a/", 5), ("a/", 9), ("a/", 11))
+  query = Query { prefix, page_size: 9, count_descendants: true, join_chains, byte_limit }
+  for number in 0..3.pow(awkward_keys.size) {
+    store = small_store(number)
+    expect_each_row_once(store, query)
+    for marker in [Marker.first, :last, :after("a".bytes), :before("a0/".bytes)] {
+      expect_plain_page(store, Query { ..query, marker })
     }
   }
 }

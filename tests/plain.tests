@@ -78,9 +78,14 @@ pub fn listing(objects: [Object], query: Query) -> Listing {
     :before(marker) => all.count(line => row_name(line.name, query) < row_name(marker, query))
   }
 
-  (start, end) = match query.marker {
+  var (start, end) = match query.marker {
     :first | :after(_) => (cut, cut + min(query.page_size, all.size - cut))
     :last | :before(_) => (cut - min(query.page_size, cut), cut)
+  }
+
+  // A page that's over the byte limit loses rows from the end away from its marker, but keeps one.
+  while end - start > 1 and all[start..end].sum(line => line.name.size) > query.byte_limit {
+    if query.marker is :first | :after(_) { end -= 1 } else { start += 1 }
   }
 
   var previous: Marker? = none, next: Marker? = none
