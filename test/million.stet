@@ -2,6 +2,7 @@
 // than reading the keys does.
 
 import folders { Index, Item, Marker, Page, PageSize, Query }
+import ../store { Store }
 
 const store_size = 1_000_000
 
@@ -12,6 +13,9 @@ const least_speedup = 10
 // Paging by 1,000 takes about as long as listing everything at once, and about 200 times as long
 // if each page reads its way to the marker.
 const most_paging_slowdown = 20
+
+// Paging by 100 bytes would take hours if each page did work for its whole page size.
+const byte_paging_limit = 10s
 
 data Object { key: Text, deleted: Bool = false }
 
@@ -143,8 +147,49 @@ fn try_one_flat_folder() {
   confirm(backward < at_once * most_paging_slowdown, "paging backward was too slow")
 }
 
+// Whether paging from one end to the other gives every entry in its turn, 10 to a page.
+fn pages_by_ten(marker: Marker, list_page: fn(Query) -> Summary) -> Bool {
+  var query = Query { page_size: store_size, byte_limit: 100, count_descendants: true, marker }
+  for seen in 0..store_size by 10 {
+    page = list_page(query)
+    start = if marker is :first { seen } else { store_size - seen - 10 }
+    if page.size != 10 or page.start != start { return false }
+    onward = if marker is :first { page.next } else { page.previous }
+    query.marker = onward else return seen + 10 == store_size
+  }
+
+  false
+}
+
+// What's checked of a page, which unlike its rows doesn't borrow from the items.
+data Summary { size: Size, start: Size?, previous: Marker?, next: Marker? }
+
+fn summary(page: Page) -> Summary {
+  start = page.rows.first()?.position
+  Summary { size: page.rows.size, start, previous: page.previous, next: page.next }
+}
+
+fn confirm_pages_by_ten(source: Str, list_page: fn(Query) -> Summary) {
+  for marker in [Marker.first, Marker.last] {
+    direction = if marker is :first { "forward" } else { "backward" }
+    what = "all entries of {source}, {direction} by 100 bytes"
+    best = time(what, () => pages_by_ten(marker, list_page))
+    confirm(best < byte_paging_limit, "{what} was too slow")
+  }
+}
+
+fn try_byte_limit() {
+  objects = List.filled_by(store_size, number => Object { key: number.zero_pad(10) })
+  confirm_pages_by_ten("a list", query => summary(folders.list(objects, query)))
+  index = Index.new(objects)
+  confirm_pages_by_ten("an index", query => summary(index.list(query)))
+  store = Store.new(index.into_items())
+  confirm_pages_by_ten("a store", query => summary(store.list(query)))
+}
+
 fn main() {
   try_large_folders()
   try_deleted_items()
   try_one_flat_folder()
+  try_byte_limit()
 }

@@ -123,6 +123,44 @@ test "a list doesn't read the deleted items that are out of its way" {
   expect is_quick(() => { _ = folders.list(store, query) })
 }
 
+test "a huge page size with a small byte limit costs what a few rows do" {
+  objects = store_of(runs)
+  index = Index.new(objects)
+  store = Store.new(objects)
+
+  // That's room for three rows at most.
+  few_rows = Query { page_size: Int.max_value(), byte_limit: 20, count_descendants: true }
+  options = Query { ..few_rows, join_chains: each(false, true) }
+  expect_leaps_everywhere(options, query => { _ = index.list(query) })
+  expect_leaps_everywhere(options, query => { _ = store.list(query) })
+  expect_leaps_everywhere(Query { ..options, hide_deleted: false }, query => {
+    _ = folders.list(objects, query)
+  })
+}
+
+// Lists a folder between the entries "a" and "z", with room for only the nearer of those.
+fn expect_quick_stop_at(folder: [Object], query: Query) {
+  entries = ["a", "z"].map(key => Object { key: key.bytes, deleted: false })
+  store = entries[..1] + folder + entries[1..]
+  expect folders.list(store, query).rows.size == 1
+  expect is_quick(() => { _ = folders.list(store, query) })
+}
+
+test "a list doesn't count the folder that doesn't fit" {
+  folder = store_of([Run { pattern: "m/chain/#" }])
+  query = Query { page_size: 9, count_descendants: true, marker: each(Marker.first, Marker.last) }
+  expect_quick_stop_at(folder, Query { ..query, byte_limit: 2 })
+  expect_quick_stop_at(folder, Query { ..query, byte_limit: 8, join_chains: true })
+}
+
+test "a list doesn't read the deleted items at the far end of a folder that can't fit" {
+  query = Query { page_size: 9, byte_limit: 2, join_chains: each(false, true) }
+  (marker, live) = each((Marker.first, 0), (Marker.last, run_size - 1))
+  var folder = store_of([Run { pattern: "m/#", deleted: true }])
+  folder[live].deleted = false
+  expect_quick_stop_at(folder, Query { ..query, marker })
+}
+
 // The start, the middle and the end of each run.
 fn keys_in_runs() -> List<List<u8>> {
   runs.flat_map(run => [0, run_size / 2, run_size - 1].map(number => run.key(number)))
