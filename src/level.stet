@@ -3,7 +3,8 @@
 // In a sorted list, the keys that start with the same bytes are next to each other. So the level is
 // one run of the items, and each of its rows is a run inside that.
 
-import ../folders { Item, Kind, Marker, Page, Query, Row, no_byte_limit }
+import hint
+import ../folders { ByteLimit, Item, Kind, Marker, Page, Query, Row, no_byte_limit }
 import ./lemmas/runs
 import ./lemmas/walks
 import ./names
@@ -86,12 +87,14 @@ fn Level.locate(self, marker: [u8], query: Query) -> (Size, Size) {
   (start, @row_end(start, kind, name))
 }
 
-// Whether a name can join a page's rows, which have left `room` bytes of the limit. The first one
-// always can, or paging would never get past a name that's longer than the limit.
-fn fits(name: [u8], rows: [Row], room: Int) -> Bool { name.size <= room or rows.is_empty() }
+// Returns how long a page's next name may be, once it has taken this one. A page starts with room
+// for any name, or paging would never get past one that's longer than the limit.
+fn room_after(name: [u8], room: Int, limit: ByteLimit) -> Int {
+  require name.size <= room
 
-fn room_after(name: [u8], room: Int) -> Int {
-  if room == no_byte_limit { room } else { room - name.size }
+  if limit == no_byte_limit { return room }
+  hint.cold_path()  // With this, a page that has no limit pays for one test and no arithmetic.
+  min(room, limit) - name.size
 }
 
 // Both walks begin each row at a visible item, so a folder that has none never becomes a row.
@@ -111,7 +114,7 @@ fn Level.walk_forward(self, start: Size, query: Query) -> Stretch {
     walks.shows_nothing(listing, result.end, @view.items().size)
   }
 
-  var rows = List<Row>(), end = start, room: Int = query.byte_limit
+  var rows = List<Row>(), end = start, room: Int = no_byte_limit
   while rows.size < query.page_size {
     invariant start <= end <= @end and rows.size <= query.page_size
     invariant if is_sound { walks.is_stretch(listing, rows, start, end) }
@@ -119,7 +122,7 @@ fn Level.walk_forward(self, start: Size, query: Query) -> Stretch {
     first = @view.first_visible(end, @end) else break
     end = first  // If the page stops here, the hidden items before this aren't read again.
     (kind, name) = names.row_of(@view.key_at(first), query)
-    if not fits(name, rows, room) { break }
+    if name.size > room { break }
 
     row_end = @row_end(first + 1, kind, name)
     proof if is_sound { walks.names_in_order(listing) }
@@ -128,10 +131,10 @@ fn Level.walk_forward(self, start: Size, query: Query) -> Stretch {
     }
 
     listed = @listed_name(kind, name, first, row_end, query)
-    if not fits(listed, rows, room) { break }
+    if listed.size > room { break }
 
     rows.push(@row(kind, listed, first, row_end, query))
-    room = room_after(listed, room)
+    room = room_after(listed, room, query.byte_limit)
     end = row_end
   }
 
@@ -149,7 +152,7 @@ fn Level.walk_backward(self, end: Size, query: Query) -> Stretch {
     walks.shows_nothing(listing, 0, result.start)
   }
 
-  var rows = List<Row>(), start = end, room: Int = query.byte_limit
+  var rows = List<Row>(), start = end, room: Int = no_byte_limit
   while rows.size < query.page_size {
     invariant @start <= start <= end and rows.size <= query.page_size
     invariant if is_sound {
@@ -161,7 +164,7 @@ fn Level.walk_backward(self, end: Size, query: Query) -> Stretch {
     last = @view.last_visible(@start, start) else break
     start = last + 1
     (kind, name) = names.row_of(@view.key_at(last), query)
-    if not fits(name, rows, room) { break }
+    if name.size > room { break }
 
     row_start = @row_start(last, kind, name)
     first = @view.first_visible(row_start, last) else last
@@ -171,10 +174,10 @@ fn Level.walk_backward(self, end: Size, query: Query) -> Stretch {
     }
 
     listed = @listed_name(kind, name, first, last + 1, query)
-    if not fits(listed, rows, room) { break }
+    if listed.size > room { break }
 
     rows.push(@row(kind, listed, first, last + 1, query))
-    room = room_after(listed, room)
+    room = room_after(listed, room, query.byte_limit)
     start = row_start
   }
 
@@ -183,7 +186,14 @@ fn Level.walk_backward(self, end: Size, query: Query) -> Stretch {
 }
 
 // Returns the name of the row whose visible items are in first..end, with any chain joined to it.
-fn Level.listed_name(self, kind: Kind, name: [u8], first: Size, end: Size, query: Query) -> [u8] {
+inline fn Level.listed_name(
+  self,
+  kind: Kind,
+  name: [u8],
+  first: Size,
+  end: Size,
+  query: Query,
+) -> [u8] {
   from self, name
   require first < end <= @end
 
