@@ -50,9 +50,7 @@ pub fn Level.page(self, query: Query) -> Page {
     :before(marker) => @walk_backward(@locate(marker, query).0, query)
   }
 
-  proof if @answers(query) {
-    walks.stretch_is_page(listing, rows, start, end, query.marker, query.page_size)
-  }
+  proof if @answers(query) { walks.stretch_is_page(listing, rows, start, end, query) }
 
   previous = @view.last_visible(@start, start).map(_ => marker_before(rows))
   next = @view.first_visible(end, @end).map(_ => marker_after(rows))
@@ -110,13 +108,16 @@ fn Level.walk_forward(self, start: Size, query: Query) -> Stretch {
     and start <= result.end <= @end
     and result.rows.size <= query.page_size
   claim if is_sound { walks.is_stretch(listing, result.rows, start, result.end) }
+  claim rules.is_within(result.rows, query.byte_limit)
   claim if is_sound and result.rows.size < query.page_size {
     walks.shows_nothing(listing, result.end, @view.items().size)
+      or walks.is_cut(listing, result.rows, result.end, query.byte_limit)
   }
 
   var rows = List<Row>(), end = start, room: Int = no_byte_limit
   while rows.size < query.page_size {
     invariant start <= end <= @end and rows.size <= query.page_size
+    invariant walks.leave_room(rows, room, query.byte_limit)
     invariant if is_sound { walks.is_stretch(listing, rows, start, end) }
 
     first = @view.first_visible(end, @end) else break
@@ -148,13 +149,16 @@ fn Level.walk_backward(self, end: Size, query: Query) -> Stretch {
   spec is_sound = @answers(query) and walks.is_gap(listing, end)
   claim result.end == end and @start <= result.start <= end and result.rows.size <= query.page_size
   claim if is_sound { walks.is_stretch(listing, result.rows, result.start, end) }
+  claim rules.is_within(result.rows, query.byte_limit)
   claim if is_sound and result.rows.size < query.page_size {
     walks.shows_nothing(listing, 0, result.start)
+      or walks.is_cut(listing, result.rows, result.start - 1, query.byte_limit)
   }
 
   var rows = List<Row>(), start = end, room: Int = no_byte_limit
   while rows.size < query.page_size {
     invariant @start <= start <= end and rows.size <= query.page_size
+    invariant walks.leave_room(rows, room, query.byte_limit)
     invariant if is_sound {
       walks.is_gap(listing, start)
         and walks.covers(listing, rows, start, end)
@@ -185,6 +189,15 @@ fn Level.walk_backward(self, end: Size, query: Query) -> Stretch {
   Stretch { start, end, rows }
 }
 
+// Whether the visible items in first..end are those of one row, of this kind.
+spec fn Level.has_row(self, kind: Kind, first: Int, end: Int, query: Query) -> Bool {
+  listing = rules.listing(@view.items(), query)
+  @answers(query)
+    and runs.is_span_of_row(listing, first, end)
+    and (kind is :folder)
+      == rules.is_rolled_up(listing.key_at(first), query.prefix, query.separator)
+}
+
 // Returns the name of the row whose visible items are in first..end, with any chain joined to it.
 inline fn Level.listed_name(
   self,
@@ -196,8 +209,12 @@ inline fn Level.listed_name(
 ) -> [u8] {
   from self, name
   require first < end <= @end
+  spec listing = rules.listing(@view.items(), query)
+  spec is_sound = @has_row(kind, first, end, query) and name == listing.name_at(first)
+  claim if is_sound { listing.is_listed_name(result, first) }
 
   if kind is :entry or not query.join_chains { return name }
+  proof if is_sound { runs.folder_span(listing, first, end) }
   last = @view.last_visible(first + 1, end) else first
   names.deepest_folder(name, @view.key_at(first), @view.key_at(last), query.separator)
 }
@@ -207,22 +224,17 @@ fn Level.row(self, kind: Kind, name: [u8], first: Size, end: Size, query: Query)
   from name
   require first < end <= @end
   spec listing = rules.listing(@view.items(), query)
-  spec is_sound = @answers(query)
-    and runs.is_span_of_row(listing, first, end)
-    and name == listing.name_at(first)
-    and (kind is :folder)
-      == rules.is_rolled_up(listing.key_at(first), query.prefix, query.separator)
-  claim result.position == first
+  spec is_sound = @has_row(kind, first, end, query) and listing.is_listed_name(name, first)
+  claim result.position == first and result.name == name
   claim if is_sound { listing.is_row(result) }
 
   if kind is :entry { return Row { kind, name, position: first } }
-  proof if is_sound {
-    runs.folder_span(listing, first, end)
-    runs.folder_count(listing, first, end)
+  proof if is_sound { runs.folder_count(listing, first, end) }
+  descendants = if query.count_descendants { @view.count_visible(first, end) } else { none }
+  prove if is_sound and descendants is some(count) {
+    count == listing.count_under(listing.name_at(first))
   }
 
-  descendants = if query.count_descendants { @view.count_visible(first, end) } else { none }
-  prove if is_sound and descendants is some(count) { count == listing.count_under(name) }
   Row { kind, name, position: first, descendants }
 }
 

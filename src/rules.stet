@@ -1,7 +1,7 @@
 // Says what a right answer is, for the claims. None of this is compiled, and it calls none of the
 // code that it judges.
 
-import ../folders { Item, Marker, Page, Query, Row }
+import ../folders { Item, Marker, Page, Query, Row, no_byte_limit }
 
 pub spec fn is_in_order<T: Item>(items: [T]) -> Bool {
   every j in 0..items.size {
@@ -71,13 +71,18 @@ pub spec fn Listing.is_row(self, row: Row) -> Bool {
   @shows(row.position)
     and (every at in 0..row.position { not (@shows(at) and @name_at(at) == name) })
     and (row.kind is :folder) == is_folder
-    and (if is_folder and @join_chains {
-      @is_end_of_chain(row.name, name)
-    } else {
-      row.name == name
-    })
+    and @is_listed_name(row.name, row.position)
     and (row.descendants is not none) == (is_folder and @count_descendants)
     and if row.descendants is some(count) { count == @count_under(name) }
+}
+
+// Whether an item's row is listed under this name, which includes any joined chain.
+pub spec fn Listing.is_listed_name(self, name: [u8], at: Int) -> Bool {
+  if @join_chains and is_rolled_up(@key_at(at), @prefix, @separator) {
+    @is_end_of_chain(name, @name_at(at))
+  } else {
+    name == @name_at(at)
+  }
 }
 
 pub spec fn Listing.count_under(self, folder: [u8]) -> Int {
@@ -133,20 +138,67 @@ pub spec fn Listing.follows(self, rows: [Row], marker: Marker, at: Int) -> Bool 
   }
 }
 
-// A page has the rows nearest to the marker, and leaves one out only if it's full without it.
-pub spec fn Listing.are_nearest(self, rows: [Row], marker: Marker, page_size: Int) -> Bool {
-  rows.size <= page_size
-    and (every row in rows { @is_beyond(marker, row.position) })
-    and every at in 0..@items.size {
-      if @shows(at) and @is_beyond(marker, at) and not @has_row_for(rows, at) {
-        rows.size == page_size
-          and if is_forward(marker) {
-            @follows(rows, marker, at)
-          } else {
-            @precedes(rows, marker, at)
-          }
+pub spec fn Listing.leaves_out(self, rows: [Row], marker: Marker, at: Int) -> Bool {
+  @shows(at) and @is_beyond(marker, at) and not @has_row_for(rows, at)
+}
+
+// A page has the rows nearest to the marker, and has at least one if there are any.
+pub spec fn Listing.are_nearest(self, rows: [Row], marker: Marker) -> Bool {
+  (every row in rows { @is_beyond(marker, row.position) }) and every at in 0..@items.size {
+    if @leaves_out(rows, marker, at) {
+      rows.size > 0
+        and if is_forward(marker) {
+          @follows(rows, marker, at)
+        } else {
+          @precedes(rows, marker, at)
+        }
+    }
+  }
+}
+
+pub spec fn name_bytes(rows: [Row]) -> Int { rows.sum(row => row.name.size) }
+
+// Only a row that's alone may be over the limit.
+pub spec fn is_within(rows: [Row], byte_limit: Int) -> Bool {
+  byte_limit == no_byte_limit or rows.size <= 1 or name_bytes(rows) <= byte_limit
+}
+
+// Whether an item's row has a name of more than so many bytes, before or after any joining.
+pub spec fn Listing.is_longer_than(self, at: Int, bytes: Int) -> Bool {
+  opaque
+
+  @name_at(at).size > bytes or any name: [u8] { @is_listed_name(name, at) and name.size > bytes }
+}
+
+// Whether an item's row would take these rows over the limit.
+pub spec fn Listing.overflows(self, rows: [Row], at: Int, byte_limit: Int) -> Bool {
+  byte_limit != no_byte_limit and @is_longer_than(at, byte_limit - name_bytes(rows))
+}
+
+// Whether an item's row is the one that a longer page would take next.
+pub spec fn Listing.comes_next(self, rows: [Row], marker: Marker, at: Int) -> Bool {
+  @leaves_out(rows, marker, at) and every other in 0..@items.size {
+    if @leaves_out(rows, marker, other) {
+      if is_forward(marker) {
+        @name_at(at) <= @name_at(other)
+      } else {
+        @name_at(other) <= @name_at(at)
       }
     }
+  }
+}
+
+// A page keeps to both of its limits, and leaves a row out only if it's full by one of them.
+pub spec fn Listing.has_right_size(self, rows: [Row], query: Query) -> Bool {
+  opaque
+
+  rows.size <= query.page_size
+    and is_within(rows, query.byte_limit)
+    and (rows.size == query.page_size
+      or (every at in 0..@items.size { not @leaves_out(rows, query.marker, at) })
+      or any at in 0..@items.size {
+        @comes_next(rows, query.marker, at) and @overflows(rows, at, query.byte_limit)
+      })
 }
 
 // A page offers a way on to each side that has something to show, starting from its own edge.
@@ -175,6 +227,7 @@ pub spec fn Listing.has_right_links(self, page: Page, marker: Marker) -> Bool {
 pub spec fn is_page<T: Item>(page: Page, items: [T], query: Query) -> Bool {
   whole = listing(items, query)
   whole.are_rows(page.rows)
-    and whole.are_nearest(page.rows, query.marker, query.page_size)
+    and whole.are_nearest(page.rows, query.marker)
+    and whole.has_right_size(page.rows, query)
     and whole.has_right_links(page, query.marker)
 }

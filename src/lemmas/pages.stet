@@ -1,7 +1,7 @@
 // Why a query has only one right page.
 
-import ../../folders { Item, Marker, Page, Query, Row }
-import ../rules { Listing, is_forward, is_page }
+import ../../folders { Item, Marker, Page, Query, Row, no_byte_limit }
+import ../rules { Listing, is_forward, is_page, name_bytes }
 
 proof fn only_one_row<T: Item>(listing: Listing<T>, row: Row, other: Row) {
   require listing.is_row(row), listing.is_row(other)
@@ -14,27 +14,24 @@ spec fn place(rows: [Row], marker: Marker, step: Int) -> Int {
   if is_forward(marker) { step } else { rows.size - 1 - step }
 }
 
-// Two right pages agree on the `count` rows that are nearest to the marker.
+// Two pages from one marker agree on the `count` rows that are nearest to it.
 proof fn nearest_rows_agree<T: Item>(
   listing: Listing<T>,
   rows: [Row],
   others: [Row],
   marker: Marker,
-  page_size: Int,
   count: Int,
 ) {
-  require listing.are_rows(rows), listing.are_nearest(rows, marker, page_size)
-  require listing.are_rows(others), listing.are_nearest(others, marker, page_size)
-  require 0 <= count <= max(rows.size, others.size)
+  require listing.are_rows(rows), listing.are_nearest(rows, marker)
+  require listing.are_rows(others), listing.are_nearest(others, marker)
+  require 0 <= count <= min(rows.size, others.size)
   decreases count
-  claim count <= min(rows.size, others.size)
   claim every step in 0..count {
     rows[place(rows, marker, step)] == others[place(others, marker, step)]
   }
 
   if count > 0 {
-    nearest_rows_agree(listing, rows, others, marker, page_size, count - 1)
-    prove count <= min(rows.size, others.size)
+    nearest_rows_agree(listing, rows, others, marker, count - 1)
     only_one_row(
       listing,
       rows[place(rows, marker, count - 1)],
@@ -43,22 +40,67 @@ proof fn nearest_rows_agree<T: Item>(
   }
 }
 
+pub proof fn shorter_is_part_of_longer<T: Item>(
+  listing: Listing<T>,
+  rows: [Row],
+  longer: [Row],
+  marker: Marker,
+) {
+  require listing.are_rows(rows), listing.are_nearest(rows, marker)
+  require listing.are_rows(longer), listing.are_nearest(longer, marker)
+  require rows.size <= longer.size
+
+  spec offset = if is_forward(marker) { 0 } else { longer.size - rows.size }
+  claim rows == longer[offset..offset + rows.size]
+
+  nearest_rows_agree(listing, rows, longer, marker, rows.size)
+  prove every at in 0..rows.size { rows[at] == longer[offset + at] } by {
+    step = place(rows, marker, at)
+    prove rows[place(rows, marker, step)] == longer[place(longer, marker, step)]
+  }
+}
+
+proof fn long_name_is_listed<T: Item>(listing: Listing<T>, row: Row, at: Int, bytes: Int) {
+  require listing.is_row(row), listing.shows(at), listing.is_longer_than(at, bytes)
+  require listing.name_at(row.position) == listing.name_at(at)
+  claim row.name.size > bytes
+}
+
+// A page is shorter than another only if that one's next row would take it over the byte limit.
+pub proof fn shorter_is_full<T: Item>(
+  listing: Listing<T>,
+  rows: [Row],
+  longer: [Row],
+  query: Query,
+) {
+  spec marker = query.marker
+
+  require listing.are_rows(rows), listing.are_nearest(rows, marker)
+  require listing.are_rows(longer), listing.are_nearest(longer, marker)
+  require listing.has_right_size(rows, query), rows.size < longer.size <= query.page_size
+
+  spec next = longer[place(longer, marker, rows.size)]
+  claim rows.size > 0 and query.byte_limit != no_byte_limit
+  claim query.byte_limit < name_bytes(rows) + next.name.size <= name_bytes(longer)
+
+  shorter_is_part_of_longer(listing, rows, longer, marker)
+  prove listing.leaves_out(rows, marker, next.position)
+  prove listing.comes_next(rows, marker, next.position)
+  prove every at in 0..listing.items.size {
+    if listing.comes_next(rows, marker, at) and listing.overflows(rows, at, query.byte_limit) {
+      query.byte_limit < name_bytes(rows) + next.name.size
+    }
+  } by {
+    long_name_is_listed(listing, next, at, query.byte_limit - name_bytes(rows))
+  }
+}
+
 pub proof fn only_one_page<T: Item>(page: Page, other: Page, items: [T], query: Query) {
   require is_page(page, items, query), is_page(other, items, query)
   claim page == other
 
-  count = max(page.rows.size, other.rows.size)
-  nearest_rows_agree(
-    rules.listing(items, query),
-    page.rows,
-    other.rows,
-    query.marker,
-    query.page_size,
-    count,
-  )
-  prove every at in 0..count { page.rows[at] == other.rows[at] } by {
-    step = place(page.rows, query.marker, at)
-    prove page.rows[place(page.rows, query.marker, step)]
-      == other.rows[place(other.rows, query.marker, step)]
-  }
+  listing = rules.listing(items, query)
+  if page.rows.size < other.rows.size { shorter_is_full(listing, page.rows, other.rows, query) }
+  if other.rows.size < page.rows.size { shorter_is_full(listing, other.rows, page.rows, query) }
+  shorter_is_part_of_longer(listing, page.rows, other.rows, query.marker)
 }

@@ -1,6 +1,6 @@
 // Why a walk from one row to the next finds each row once.
 
-import ../../folders { Item, Marker, Row }
+import ../../folders { Item, Marker, Query, Row, no_byte_limit }
 import ../rules { Listing, is_forward, is_in_order }
 import ./order
 
@@ -74,25 +74,45 @@ pub proof fn compare_with_name<T: Item>(listing: Listing<T>, key: [u8]) {
   }
 }
 
+// The rows keep to the limit, and the next one's name may have up to `room` bytes.
+pub spec fn leave_room(rows: [Row], room: Int, byte_limit: Int) -> Bool {
+  rules.is_within(rows, byte_limit)
+    and if rows.is_empty() or byte_limit == no_byte_limit {
+      room == no_byte_limit
+    } else {
+      room == byte_limit - rules.name_bytes(rows)
+    }
+}
+
+// Whether a walk stopped because the row of the item at `next` didn't fit.
+pub spec fn is_cut<T: Item>(listing: Listing<T>, rows: [Row], next: Int, byte_limit: Int) -> Bool {
+  rows.size > 0 and listing.shows(next) and listing.overflows(rows, next, byte_limit)
+}
+
 pub proof fn stretch_is_page<T: Item>(
   listing: Listing<T>,
   rows: [Row],
   start: Int,
   end: Int,
-  marker: Marker,
-  page_size: Int,
+  query: Query,
 ) {
+  spec marker = query.marker
+  spec next = if is_forward(marker) { end } else { start - 1 }
+
   require is_in_order(listing.items), 0 <= start <= end <= listing.items.size
-  require is_stretch(listing, rows, start, end), rows.size <= page_size, page_size >= 1
+  require is_stretch(listing, rows, start, end)
+  require rows.size <= query.page_size, rules.is_within(rows, query.byte_limit)
   require is_gap_of(listing, marker, if is_forward(marker) { start } else { end })
-  require rows.size == page_size
+  require rows.size == query.page_size
+    or is_cut(listing, rows, next, query.byte_limit)
     or if is_forward(marker) {
       shows_nothing(listing, end, listing.items.size)
     } else {
       shows_nothing(listing, 0, start)
     }
 
-  claim listing.are_rows(rows) and listing.are_nearest(rows, marker, page_size)
+  claim listing.are_rows(rows) and listing.are_nearest(rows, marker)
+  claim listing.has_right_size(rows, query)
   claim every at in 0..listing.items.size {
     if listing.shows(at) {
       listing.precedes(rows, marker, at) == (at < start)
@@ -101,4 +121,10 @@ pub proof fn stretch_is_page<T: Item>(
   }
 
   names_in_order(listing)
+  prove every at in 0..listing.items.size {
+    listing.leaves_out(rows, marker, at)
+      == (listing.shows(at) and if is_forward(marker) { end <= at } else { at < start })
+  }
+
+  prove if listing.shows(next) { listing.comes_next(rows, marker, next) }
 }
