@@ -1,7 +1,7 @@
 // This file is only here for its proofs. It pages through a list as a caller would, and claims what
 // that caller ends up with.
 
-import ./folders { Index, Item, Page, Query, Row }
+import ./folders { Index, Item, Page, Query, Row, no_byte_limit }
 import ./store { Store }
 import ./src/lemmas/changes { are_distinct, has_row, identity, is_ahead, names_are_markers }
 import ./src/lemmas/order
@@ -192,6 +192,43 @@ pub proof fn count_is_of_what_it_leads_to<T: Item>(listing: Listing<T>, row: Row
   claim row.descendants is some(count)
     and count
       == listing.items.count(item => is_visible(item, listing) and leads_to(row, item.key()))
+}
+
+// A reply with room for the limit can hold any page, unless one name is too long for it by itself.
+pub proof fn page_fits_its_reply<T: Item>(items: [T], query: Query) {
+  require rules.is_in_order(items), query.byte_limit != no_byte_limit
+
+  spec rows = folders.list(items, query).rows
+  claim rows.sum(row => row.name.size) <= query.byte_limit
+    or (rows.size == 1 and rows[0].name.size > query.byte_limit)
+}
+
+// A byte limit only takes rows off the end that's away from the marker, and no more than it must.
+pub proof fn limit_only_shortens<T: Item>(items: [T], query: Query) {
+  require rules.is_in_order(items)
+
+  spec unlimited = Query { ..query, byte_limit: no_byte_limit }
+  spec page = folders.list(items, query)
+  spec whole = folders.list(items, unlimited)
+  spec kept = page.rows.size
+  spec lost = whole.rows.size - kept
+  spec is_forward = query.marker is :first | :after(_)
+
+  claim lost >= 0 and page.rows.is_empty() == whole.rows.is_empty()
+  claim page.rows == if is_forward { whole.rows[..kept] } else { whole.rows[lost..] }
+  claim if is_forward { page.previous == whole.previous } else { page.next == whole.next }
+  claim if lost > 0 {
+    next = whole.rows[if is_forward { kept } else { lost - 1 }]
+    page.rows.sum(row => row.name.size) + next.name.size > query.byte_limit
+  }
+
+  listing = rules.listing(items, query)
+  if lost < 0 {
+    pages.shorter_is_full(listing, whole.rows, page.rows, unlimited)
+  }
+
+  if lost > 0 { pages.shorter_is_full(listing, page.rows, whole.rows, query) }
+  pages.shorter_is_part_of_longer(listing, page.rows, whole.rows, query.marker)
 }
 
 // Opening a folder that was listed never gives an empty page.
