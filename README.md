@@ -42,7 +42,7 @@ With a `byte_limit`, a row takes up the bytes of its whole `name`, with the pref
 **A name that's longer than the limit gets a page to itself, which is over the limit.** Otherwise paging could never get past it. If a reply must never be too long, keep the limit at least as large as your longest key, or test the name on a page of one row.
 
 ## Counts and deleted items
-`list` needs no setup. But while `hide_deleted` is true, as it is by default, it reads past each deleted item that it meets, and a count reads the whole folder, even if nothing in it is deleted. If you never delete items, set `hide_deleted: false`, and counts leap too.
+`list` needs no setup. But while `hide_deleted` is true, as it is by default, it reads past each deleted item that it meets, and a count reads the whole folder, even if nothing in it is deleted. If you never delete items, set `hide_deleted: false`, and counts leap too. A folder that doesn't fit the byte limit isn't counted, though joining its chain to measure its name may read the deleted items at its ends.
 
 Otherwise, `index = folders.Index.new(items)` checks the order and tallies the deleted items once, at 8 bytes an item. It keeps the items, so they can be Texts but not Strs. `index.list(query)` then gives the same pages, and always leaps. `index.items` reads the items, and `index.into_items()` gives them back. If they change often, use a Store.
 
@@ -52,6 +52,7 @@ Otherwise, `index = folders.Index.new(items)` checks the order and tallies the d
 | The same with counts, where nearly all items are deleted and hidden | 4 ms, or 2 µs by an Index |
 | Building an Index | 15 ms |
 | Paging through a million entries, 1,000 at a time | 19 ms forward, 27 ms backward |
+| The same, 10 at a time by a byte limit, with a page size of a million | 40 ms |
 
 ## A store that changes
 A `Store` keeps its items in order while you put and remove them. Its pages always leap, as an Index's do, even straight after a change.
@@ -111,7 +112,9 @@ For any type of item, any query and any list that's sorted by its keys' bytes:
 - Paging through an unchanged list, forward or backward, comes to an end and yields each entry and each folder exactly once, in order. Exactly one row leads to each visible item under the prefix.
 - Every row leads to a visible item, so a folder appears only if it holds one, and its first page is never empty.
 - A visible key such as "a" is an entry, and if "a/b" is visible too, there's also a folder for it.
-- A page has the rows nearest to its marker, whatever the marker is. It's full unless the rows run out, and has a `previous` or a `next` exactly when there are more rows that way.
+- A page has the rows nearest to its marker, whatever the marker is. It's full unless the rows run out, and has a `previous` or a `next` exactly when there are more rows that way. It's full when it has reached the page size, or when the next row would take it over the byte limit.
+- A page's names add up to no more than its byte limit, unless it's a single row that's too long by itself.
+- A byte limit only takes rows off the end that's away from the marker, and never all of them. The rest are exactly as they are without it.
 - A folder's count is the number of visible items beneath it, even if it was joined.
 - A joined folder is the deepest one that holds all the visible items of the folder that it stands for.
 
@@ -129,9 +132,9 @@ Of leaping, just this is proved, for one sample type of item: `index.list` and `
 The proofs take an item's `key` and `is_deleted` as given, and suppose that they return. They cover `list` only if you keep the list sorted, which it doesn't check. src/rules.stet defines a right page, proved.stet has the claims about paging, and store.stet those about changes.
 
 ## What's only tested
-- That a listing leaps. A proof of its cost would need every `Item` to promise what its `key` costs.
-  - tests/leaps.tests limits a page to less than a tenth of the steps that it takes to pass over one run of 20,000 items. It tries large folders, long runs of entries, repeated keys and deleted items, with each option and kind of marker and with seven prefixes, by `list`, by an Index and by a Store, and a Store's lookups too.
-  - test/million.stet times pages, and paging from end to end, on a million keys.
+- That a listing leaps, and that a huge page size with a small byte limit costs what a few rows do. A proof of its cost would need every `Item` to promise what its `key` costs.
+  - tests/leaps.tests limits a page to less than a tenth of the steps that it takes to pass over one run of 20,000 items. It tries large folders, long runs of entries, repeated keys and deleted items, with each option and kind of marker and with seven prefixes, by `list`, by an Index and by a Store, and a Store's lookups too. It holds pages with a small byte limit to the same number of steps.
+  - test/million.stet times pages, and paging from end to end by rows and by bytes, on a million keys.
   - src/search.tests counts the searches' reads.
 - That a Store's changes are quick, and that its memory follows its items. test/changes.stet times changes and pages on a million keys, and makes two million puts and removals within 512 KB.
 - That a program which imports the package can be released, even under `must not panic`. test/importers.sh releases the two examples above, a program that calls every public function, and one with no Store that bans opt-outs.

@@ -28,7 +28,7 @@ mkdir src/strict
 cat > src/strict/main.stet <<'END'
 must not panic
 
-import local/folders { Index, Item, Page, Query }
+import local/folders { ByteLimit, Index, Item, Page, Query }
 import local/folders/store { Store }
 
 data File { path: Text, deleted: Bool = false }
@@ -54,6 +54,7 @@ fn main() {
   var store = Store.new(files)
   store.put(File { path: "c/d" })
   store.remove("a/a")
+  print(store.list(Query { ..query, byte_limit: ByteLimit.of(5) else return }))
   name = copy (store.list(query).rows.first() else return).name
   store.remove_prefix(name)
   print(store.list(query))
@@ -85,6 +86,7 @@ d/ 2
 a/b/ 1
 a/b/ 1
 the key of item 1 sorts before the one that it follows
+a/b/ 1
 c/ 1
 c/d c/d 1
 true 0
