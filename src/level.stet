@@ -3,7 +3,6 @@
 // In a sorted list, the keys that start with the same bytes are next to each other. So the level is
 // one run of the items, and each of its rows is a run inside that.
 
-import hint
 import ../folders { ByteLimit, Item, Kind, Marker, Page, Query, Row, no_byte_limit }
 import ./lemmas/runs
 import ./lemmas/walks
@@ -90,9 +89,7 @@ fn Level.locate(self, marker: [u8], query: Query) -> (Size, Size) {
 fn room_after(name: [u8], room: Int, limit: ByteLimit) -> Int {
   require name.size <= room
 
-  if limit == no_byte_limit { return room }
-  hint.cold_path()  // With this, a page that has no limit pays for one test and no arithmetic.
-  min(room, limit) - name.size
+  if limit == no_byte_limit { room } else { min(room, limit) - name.size }
 }
 
 // Both walks begin each row at a visible item, so a folder that has none never becomes a row.

@@ -20,6 +20,7 @@ pub fn run_end<T: Any>(items: [T], start: Size, end: Size, belongs: fn(T) -> Boo
     step *= 2
   }
 
+  if low == start { return start }  // This is the usual case after an entry.
   high = min(low + step - 1, end)
   low + items[low..high].partition_point(item => belongs(item))
 }
@@ -34,12 +35,14 @@ pub fn run_start<T: Any>(items: [T], start: Size, end: Size, belongs: fn(T) -> B
 
   var high = end, step = 1
   while step <= high - start and belongs(items[high - step]) {
+    invariant start <= high <= end and step == end - high + 1
     invariant high == end or belongs(items[high])
 
     high -= step
     step *= 2
   }
 
+  if high == end { return end }
   low = max(high - step + 1, start)
   low + items[low..high].partition_point(item => not belongs(item))
 }
