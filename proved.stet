@@ -180,7 +180,6 @@ pub proof fn names_ascend<T: Item>(rows: [Row], listing: Listing<T>, i: Size, j:
   require listing.are_rows(rows), i < j < rows.size
   claim rows[i].name < rows[j].name
 
-  names_are_markers(listing, rows)
   if rows[j].name <= rows[i].name {
     order.names_keep_order(rows[j].name, rows[i].name, listing.prefix, listing.separator)
   }

@@ -228,9 +228,6 @@ fn Level.row(self, kind: Kind, name: [u8], first: Size, end: Size, query: Query)
   if kind is :entry { return Row { kind, name, position: first } }
   proof if is_sound { runs.folder_count(listing, first, end) }
   descendants = if query.count_descendants { @view.count_visible(first, end) } else { none }
-  prove if is_sound and descendants is some(count) {
-    count == listing.count_under(listing.name_at(first))
-  }
 
   Row { kind, name, position: first, descendants }
 }

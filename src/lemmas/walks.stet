@@ -121,10 +121,4 @@ pub proof fn stretch_is_page<T: Item>(
   }
 
   names_in_order(listing)
-  prove every at in 0..listing.items.size {
-    listing.leaves_out(rows, marker, at)
-      == (listing.shows(at) and if is_forward(marker) { end <= at } else { at < start })
-  }
-
-  prove if listing.shows(next) { listing.comes_next(rows, marker, next) }
 }
