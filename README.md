@@ -108,15 +108,18 @@ A Store is a balanced tree, at about 60 bytes an item more than a list, and free
 | Paging through a million entries, 1,000 at a time | 0.4 s |
 
 ## What's proved
+Here an item is *visible* if its key starts with the prefix, and it isn't hidden as deleted.
+
 For any type of item, any query and any list that's sorted by its keys' bytes:
-- Paging through an unchanged list, forward or backward, comes to an end and yields each entry and each folder exactly once, in order. Exactly one row leads to each visible item under the prefix.
-- Every row leads to a visible item, so a folder appears only if it holds one, and its first page is never empty.
+- Paging through an unchanged list, forward or backward, comes to an end and yields each entry and each folder exactly once, in order. Each visible item belongs to exactly one row, which is its own entry or a folder that holds it.
+- An entry appears only if it's visible, and a folder only if it holds a visible item. Opening a listed folder never gives an empty page.
 - A visible key such as "a" is an entry, and if "a/b" is visible too, there's also a folder for it.
-- A page has the rows nearest to its marker, whatever the marker is. It's full unless the rows run out, and has a `previous` or a `next` exactly when there are more rows that way. It's full when it has reached the page size, or when the next row would take it over the byte limit.
+- A page has the rows just after its marker, or just before it when paging backward. It has a `previous` or a `next` exactly when there are more rows that way.
+- A page never has more rows than the page size. It has fewer only if the rows run out, or if the next one would take it over the byte limit.
 - A page's names add up to no more than its byte limit, unless it's a single row that's too long by itself.
-- A byte limit only takes rows off the end that's away from the marker, and never all of them. The rest are exactly as they are without it.
+- A byte limit only shortens a page, at the end away from its marker, and never empties it. The rows that are left are exactly as they are without it.
 - A folder's count is the number of visible items beneath it, even if it was joined.
-- A joined folder is the deepest one that holds all the visible items of the folder that it stands for.
+- Joining goes as deep as it can without passing a visible item. So "a/" becomes "a/b/" only if all its visible items are in "a/b/".
 
 An Index is proved to give exactly the page that `list` does, and `into_items` to give the same items back. `check_order` and `Index.new` succeed exactly when the keys are sorted, and otherwise report the first one that's out of order. Even on a list that isn't sorted, each call of `list` ends and doesn't panic, though paging through it may never end.
 
@@ -124,10 +127,10 @@ For a Store of any type of item, after any changes:
 - Its items are in order, and each page is exactly the one that `list` gives for them. `Store.new` succeeds exactly when the keys are sorted.
 - `put`, `remove` and `remove_prefix` hand back exactly the items that they name, in order, and leave every other item as it was. An item that's put is in its place, and is what a lookup of its key gives.
 - `get`, `size`, `item_at`, `items` and `into_items` give what the table above says.
-- However it changes between pages, paging forward or backward shows no row twice. Once the paging ends, it has shown every row that was visible at each page. It needn't end if keys keep arriving ahead of it.
+- However it changes between pages, paging forward or backward shows no row twice. Once the paging ends, it has shown every row beyond its starting marker that stayed visible throughout. It needn't end if keys keep arriving ahead of it.
 - Its tree is balanced.
 
-Of leaping, just this is proved, for one sample type of item: `index.list` and `store.list` never call `is_deleted`, and nor does `list` when it hides nothing.
+Speed isn't proved. Just this much is, for one sample type of item: `index.list` and `store.list` never call `is_deleted`, and nor does `list` when it hides nothing.
 
 The proofs take an item's `key` and `is_deleted` as given, and suppose that they return. They cover `list` only if you keep the list sorted, which it doesn't check. src/rules.stet defines a right page, proved.stet has the claims about paging, and store.stet those about changes.
 
