@@ -2,16 +2,7 @@
 # Adds the package to a new project, as a user would, and releases and runs three programs there.
 # The tests and the demo can't show that this works, since they're part of the package's project.
 # An importer's release proves `must not panic` again, for its own items and with fewer claims.
-set -eu
-
-package=$PWD
-project=$(mktemp -d)
-trap 'rm -rf "$project"' EXIT
-cd "$project"
-
-stet new . tool empty
-rm -f src/main.tests
-stet add "$package" local/folders
+. test/helpers/importer.sh
 
 # The first two are README.md's examples.
 example() {
