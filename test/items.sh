@@ -124,4 +124,36 @@ fn main() {
 }
 END
 
+bucket='type Bucket { name: Text, files: Store<Text> }
+
+Bucket is Item {
+  fn key(self) -> [u8] { @name.bytes }
+}
+
+fn buckets() -> List<Bucket> {
+  [Bucket { name: "a", files: Store.empty() }, Bucket { name: "b/c", files: Store.empty() }]
+}'
+
+browser copied_bucket 'entry a, folder b/ 1' 'entry x' '' <<END
+$bucket
+
+fn main() {
+  index = Index.new(buckets())
+  var bucket = copy index.items[0]
+  bucket.files.put("x")
+  Console.print(describe(index.list(top_level)))
+  Console.print(describe(bucket.files.list(top_level)))
+  Console.print(describe(index.items[0].files.list(top_level)))
+}
+END
+
+browser buckets_twice 'entry a, folder b/ 1' 'entry a, folder b/ 1' <<END
+$bucket
+
+fn main() {
+  Console.print(describe(Index.new(buckets()).list(top_level)))
+  Console.print(describe(Store.new(buckets()).list(top_level)))
+}
+END
+
 release_and_run
