@@ -156,4 +156,33 @@ fn main() {
 }
 END
 
+# This one stands for every other type of item. The package's claims can't be proved for an item
+# whose `is_deleted` reads a Store of its own type, since they lead back to themselves. So it's
+# released only while no public function makes a release prove any of them for the importer's item.
+page='entry a, folder b/ 1'
+browser any_item "$page" "$page" "$page" '1 1 1' '/c /c' '1 1 0' <<'END'
+type Folder { path: Text, inside: Store<Folder> = Store.empty(), notes: Index<Text>? = none }
+
+Folder is Item {
+  fn key(self) -> [u8] { @path.bytes[1..] }
+  fn is_deleted(self) -> Bool { @inside.size() > 0 and @inside.get("keep") is none }
+}
+
+fn main() {
+  items = [Folder { path: "/a", notes: Index.new(["note"]) }, Folder { path: "/b/c" }].list()
+  folders.check_order(items)
+  Console.print(describe(folders.list(items, top_level)))
+
+  index = Index.new(items)
+  Console.print(describe(index.list(top_level)))
+
+  var store = Store.new(index.into_items())
+  Console.print(describe(store.list(top_level)))
+  store.put(Folder { path: "/c" })
+  Console.print("{store.remove("a").size} {store.remove_prefix("b/").size} {store.size()}")
+  Console.print("{store.get("c")?.path else ""} {store.item_at(0)?.path else ""}")
+  Console.print("{store.items().size} {store.into_items().size} {items[0].inside.size()}")
+}
+END
+
 release_and_run
