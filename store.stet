@@ -17,6 +17,7 @@ import ./src/view { View }
 // while it's browsed.
 pub type Store<T: Item + Owned> { tree: Tree<T> }
   claim rules.is_in_order(@tree.items())
+  claim @tree.is_balanced()
 
 // The items that a Store holds now, deleted ones included, in order.
 pub spec fn Store.contents(self) -> [T] { @tree.items() }

@@ -4,11 +4,12 @@
 // code that it loads, so it has to stay out of the modules that folders.stet imports.
 
 import ../folders { Item }
-import ./tree { Count, Height, Tree, max_height }
+import ./tree { Count, Height, Tree, are_balanced, max_height }
 
 // Takes a step for each item.
 pub fn tree_of<T: Item>(take items: List<T>) -> Tree<T> {
   claim identical(result.items(), old items)
+  claim result.is_balanced()
 
   take_last(edit items, max_height + 1)
 }
@@ -19,11 +20,13 @@ fn take_last<T: Item>(edit items: List<T>, height: Int) -> Tree<T> {
   decreases height
   claim identical(items + result.items(), old items)
   claim items.is_empty() or result.height() == height
+  claim result.is_balanced()
 
   var tree: Tree<T> = :empty
   for level in 0..height {
     invariant identical(items + tree.items(), old items)
     invariant items.is_empty() or tree.height() == level
+    invariant tree.is_balanced()
 
     item = items.pop() else break
     left = take_last(edit items, level)
@@ -39,6 +42,7 @@ pub fn with_item<T: Item>(take tree: Tree<T>, at: Size, take added: T) -> Tree<T
   spec before = (old tree).items()
   decreases tree.height()
   claim identical(result.items(), before[..at] + [old added] + before[at..])
+  claim if (old tree).is_balanced() { result.is_balanced() }
 
   if tree is :empty { return branch(:empty, added, :empty) }
   (left, item, right) = tree.into_parts()
@@ -64,6 +68,7 @@ pub fn without<T: Item>(
   claim result.size() == (old tree).size() - (end - start)
   claim identical(result.items(), before[..start] + before[end..])
   claim identical(removed, old removed + before[start..end])
+  claim if (old tree).is_balanced() { result.is_balanced() }
 
   if start == end { return tree }
   (left, item, right) = tree.into_parts()
@@ -81,6 +86,7 @@ pub fn without<T: Item>(
 fn concatenate<T: Item>(take left: Tree<T>, take right: Tree<T>) -> Tree<T> {
   claim result.size() == (old left).size() + (old right).size()
   claim identical(result.items(), (old left).items() + (old right).items())
+  claim if (old left).is_balanced() and (old right).is_balanced() { result.is_balanced() }
 
   if right is :empty { return left }
   (first, rest) = split_first(right)
@@ -92,6 +98,7 @@ fn split_first<T: Item>(take tree: Tree<T>) -> (T, Tree<T>) {
   decreases tree.height()
   claim result.1.size() == (old tree).size() - 1
   claim identical([result.0] + result.1.items(), (old tree).items())
+  claim if (old tree).is_balanced() { result.1.is_balanced() }
 
   (left, item, right) = tree.into_parts()
   if left is :empty { return (item, right) }
@@ -110,7 +117,10 @@ fn join<T: Item>(take left: Tree<T>, take item: T, take right: Tree<T>) -> Tree<
   decreases left.height() + right.height()
   claim result.size() == (old left).size() + 1 + (old right).size()
   claim identical(result.items(), (old left).items() + [old item] + (old right).items())
-  claim is_joined_height(result.height(), (old left).height(), (old right).height())
+  claim if (old left).is_balanced() and (old right).is_balanced() {
+    result.is_balanced()
+      and is_joined_height(result.height(), (old left).height(), (old right).height())
+  }
 
   if left.height() > right.height() + 1 {
     (outer, top, inner) = left.into_parts()
@@ -125,10 +135,12 @@ fn join<T: Item>(take left: Tree<T>, take item: T, take right: Tree<T>) -> Tree<
 
 // Puts an item between two trees whose heights differ by at most two, and rotates if it's two.
 fn balance<T: Item>(take left: Tree<T>, take item: T, take right: Tree<T>) -> Tree<T> {
-  proved require -2 <= left.height() - right.height() <= 2
   claim result.size() == (old left).size() + 1 + (old right).size()
   claim identical(result.items(), (old left).items() + [old item] + (old right).items())
-  claim is_joined_height(result.height(), (old left).height(), (old right).height())
+  claim if are_balanced(old left, old right, 2) {
+    result.is_balanced()
+      and is_joined_height(result.height(), (old left).height(), (old right).height())
+  }
 
   if left.height() > right.height() + 1 {
     (outer, top, inner) = left.into_parts()
@@ -145,12 +157,12 @@ fn balance<T: Item>(take left: Tree<T>, take item: T, take right: Tree<T>) -> Tr
   }
 }
 
-// Puts an item between two trees that are already in balance.
+// Puts an item between two trees, without rotating.
 fn branch<T: Item>(take left: Tree<T>, take item: T, take right: Tree<T>) -> Tree<T> {
-  proved require -1 <= left.height() - right.height() <= 1
   claim result.size() == (old left).size() + 1 + (old right).size()
   claim identical(result.items(), (old left).items() + [old item] + (old right).items())
   claim result.height() == max((old left).height(), (old right).height()) + 1
+  claim result.is_balanced() == are_balanced(old left, old right, 1)
 
   // A tree is full when a list would be, and stops the program in the same way.
   size = Count.of(left.size() + 1 + right.size()) else out_of_memory()

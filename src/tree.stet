@@ -29,8 +29,6 @@ pub type Node<T: Item> {
     size == left.size() + 1 + right.size(),
     height == max(left.height(), right.height()) + 1
   claim @is_live != @item.is_deleted() and @live == @left.live() + Int(@is_live) + @right.live()
-  // A `where` couldn't say this, since an importer's release can't follow it through a recursion.
-  claim -1 <= @left.height() - @right.height() <= 1
 
 // Makes a node. Its caller works out the size and the height, and so deals with a full tree.
 pub fn Tree.branch(
@@ -41,9 +39,9 @@ pub fn Tree.branch(
   height: Height,
 ) -> Tree<T> {
   require size == left.size() + 1 + right.size(), height == max(left.height(), right.height()) + 1
-  proved require -1 <= left.height() - right.height() <= 1
   claim result.size() == size and result.height() == height
   claim identical(result.items(), (old left).items() + [old item] + (old right).items())
+  claim result.is_balanced() == are_balanced(old left, old right, 1)
 
   is_live = not item.is_deleted()
   live = left.live() + Int(is_live) + right.live()
@@ -56,7 +54,7 @@ pub inline fn Tree.into_parts(take self) -> (Tree<T>, T, Tree<T>) {
   spec whole = old self
   claim result.0.size() + 1 + result.2.size() == whole.size()
   claim max(result.0.height(), result.2.height()) + 1 == whole.height()
-  claim -1 <= result.0.height() - result.2.height() <= 1
+  claim whole.is_balanced() == are_balanced(result.0, result.2, 1)
   claim identical(result.0.items() + [result.1] + result.2.items(), whole.items())
 
   :node(Node { left, item, right, .. }) = take self else never
@@ -68,6 +66,21 @@ pub spec fn Tree.items(self) -> [T] {
   claim result.count(item => not item.is_deleted()) == @live()
 
   if self is :node(node) { node.left.items() + [node.item] + node.right.items() } else { [] }
+}
+
+// The claims in edits.stet have this as a condition. A claim on Node would need a `proved require`,
+// and one of those makes every importer's release prove the package's claims for its own item.
+pub spec fn Tree.is_balanced(self) -> Bool {
+  if self is :node(node) {
+    node.left.is_balanced()
+      and node.right.is_balanced()
+      and -1 <= node.left.height() - node.right.height() <= 1
+  }
+}
+
+// Whether two trees are each balanced, and their heights differ by at most `gap`.
+pub spec fn are_balanced<T: Item>(left: Tree<T>, right: Tree<T>, gap: Int) -> Bool {
+  left.is_balanced() and right.is_balanced() and -gap <= left.height() - right.height() <= gap
 }
 
 pub fn Tree.size(self) -> Count {
