@@ -53,6 +53,8 @@ pub fn View.new(source: Source<T>, hides_deleted: Bool) -> View<T> {
 // Returns how many items that aren't deleted come before each position, and then their total. It
 // stays level across a run of deleted items, so a search can leap over those.
 pub fn tally<T: Item>(items: [T]) -> Tally {
+  // Index's `where` needs this, and an importer's release mustn't have to get it from `is_tally`.
+  claim result.size == items.size + 1
   claim is_tally(result, items)
 
   var live_before = List<Size>(), live: Size = 0
