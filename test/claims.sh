@@ -1,0 +1,55 @@
+#!/bin/sh
+# Releases and runs programs that have claims of their own. Such a release proves the claims of the
+# package's types again for the importer's item, so those proofs mustn't turn on how it's written.
+. test/helpers/importer.sh
+
+# Each of these makes a file from its key.
+sliced='data File { record: List<u8> }
+
+File is Item {
+  fn key(self) -> [u8] { @record.first_items(16) }
+}
+
+fn file(key: Str) -> File { File { record: key.bytes } }'
+
+panicking='data File { record: List<u8>, size: Size, versions: List<Bool> }
+
+File is Item {
+  fn key(self) -> [u8] { @record[..@size] }
+  fn is_deleted(self) -> Bool { @versions.last() else panic("no version") }
+}
+
+fn file(key: Str) -> File {
+  File { record: concat([key, "xyz"]), size: key.size, versions: [false] }
+}'
+
+# Its claim has nothing to do with the package, and it makes every kind of change.
+# Usage: unrelated NAME ITEM
+unrelated() {
+  program "$1" '4 2' <<END
+import local/folders { Index, Item, Query }
+import local/folders/store { Store }
+
+$2
+
+fn double(number: u8) -> Int {
+  claim result >= number
+
+  Int(number) * 2
+}
+
+fn main() {
+  index = Index.new([file("a"), file("b/c"), file("c")].list())
+  var store = Store.new(index.into_items())
+  store.put(file("d"))
+  store.remove("a")
+  store.remove_prefix("b/")
+  Console.print("{double(2)} {store.list(Query { page_size: 10 }).rows.size}")
+}
+END
+}
+
+unrelated unrelated_sliced "$sliced"
+unrelated unrelated_panicking "$panicking"
+
+release_and_run
