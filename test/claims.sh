@@ -1,6 +1,7 @@
 #!/bin/sh
-# Releases and runs programs that have claims of their own. Such a release proves the claims of the
-# package's types again for the importer's item, so those proofs mustn't turn on how it's written.
+# Releases and runs programs that have claims of their own. For the importer's item, such a release
+# proves the claims of the package's types again, and any others that it relies on. So those proofs
+# mustn't turn on how the item is written.
 . test/helpers/importer.sh
 
 # Each of these makes a file from its key.
@@ -49,7 +50,41 @@ fn main() {
 END
 }
 
+# Its claims rely on what's claimed of a page, so the whole listing is proved again.
+# Usage: reliant NAME ITEM
+reliant() {
+  program "$1" 'true true' <<END
+import local/folders { Index, Item, Query }
+import local/folders/store { Store }
+
+$2
+
+fn starts_with_a_match(index: Index<File>, query: Query) -> Bool {
+  claim result
+
+  row = index.list(query).rows.first() else return true
+  index.items[row.position].key().starts_with(query.prefix)
+}
+
+fn starts_with_an_item(store: Store<File>, query: Query) -> Bool {
+  claim result
+
+  row = store.list(query).rows.first() else return true
+  store.item_at(row.position) is not none
+}
+
+fn main() {
+  files = [file("a"), file("b/c")].list()
+  query = Query { prefix: "b/", page_size: 10 }
+  is_match = starts_with_a_match(Index.new(files), query)
+  Console.print("{is_match} {starts_with_an_item(Store.new(files), query)}")
+}
+END
+}
+
 unrelated unrelated_sliced "$sliced"
 unrelated unrelated_panicking "$panicking"
+reliant reliant_sliced "$sliced"
+reliant reliant_panicking "$panicking"
 
 release_and_run
