@@ -10,6 +10,7 @@ pub module
 must not panic
 
 import ./src/level { Level }
+import ./src/members { read_key }
 import ./src/rules
 import ./src/view { Tally, View }
 
@@ -107,7 +108,7 @@ pub fn check_order<T: Item>(items: [T]) fails OutOfOrder {
   claim if fails OutOfOrder { position } { rules.is_first_out_of_order(items, position) }
 
   for position in 1..items.size {
-    if items[position].key() < items[position - 1].key() { fail OutOfOrder { position } }
+    if read_key(items[position]) < read_key(items[position - 1]) { fail OutOfOrder { position } }
   }
 }
 

@@ -7,7 +7,9 @@ must not panic
 import ./folders { Item, Kind, OutOfOrder, Page, Query, check_order }
 import ./src/edits
 import ./src/lemmas/lists
+import ./src/lemmas/runs
 import ./src/level { Level }
+import ./src/members { key_of, read_key }
 import ./src/names
 import ./src/rules
 import ./src/tree { Tree }
@@ -61,7 +63,7 @@ pub fn Store.put(edit self, take item: T) -> ignorable List<T> {
       + before.filter(other => key < other.key()),
   )
 
-  (start, end) = @run_of(:entry, item.key())
+  (start, end) = @run_of(:entry, read_key(item))
   proof {
     lists.filter_keeps_range(before, 0, start, other => other.key() < key)
     lists.filter_keeps_range(before, start, end, other => other.key() == key)
@@ -111,13 +113,15 @@ pub fn Store.remove_prefix(edit self, prefix: [u8]) -> ignorable List<T> {
 fn Store.run_of(self, kind: Kind, name: [u8]) -> (Size, Size) {
   claim result.0 <= result.1 <= @tree.size()
   claim every at, item in @contents() {
-    (item.key() < name) == (at < result.0)
-      and names.is_in_row(item.key(), kind, name) == (result.0 <= at < result.1)
+    (key_of(item) < name) == (at < result.0)
+      and names.is_in_row(key_of(item), kind, name) == (result.0 <= at < result.1)
   }
 
   size = @tree.size()
-  start = @tree.partition_point(0, size, item => item.key() < name)
-  (start, @tree.partition_point(start, size, item => names.is_in_row(item.key(), kind, name)))
+  start = @tree.partition_point(0, size, item => read_key(item) < name)
+  end = @tree.partition_point(start, size, item => names.is_in_row(read_key(item), kind, name))
+  proof runs.edges_show_run(@contents(), kind, name, start, end)
+  (start, end)
 }
 
 fn Store.take_out(edit self, start: Size, end: Size) -> List<T> {

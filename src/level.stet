@@ -30,7 +30,7 @@ pub fn Level.new(view: View<T>, prefix: [u8]) -> Level<T> {
   }
 
   start = view.seek(0, view.size(), prefix)
-  end = view.run_end(start, view.size(), item => item.key().starts_with(prefix))
+  end = view.run_end(start, view.size(), key => key.starts_with(prefix))
   Level { view, start, end }
 }
 
@@ -171,6 +171,12 @@ fn Level.walk_backward(self, end: Size, query: Query) -> Stretch {
     first = @view.first_visible(row_start, last) else last
     proof if is_sound { walks.names_in_order(listing) }
     prove if is_sound {
+      listing.name_at(last) == name and listing.name_at(row_start) == name
+    }
+
+    prove if is_sound { listing.name_at(first) == name }
+    prove if is_sound and @start < row_start { listing.name_at(row_start - 1) < name }
+    prove if is_sound {
       runs.is_span_of_row(listing, first, last + 1) and walks.is_gap(listing, row_start)
     }
 
@@ -237,7 +243,7 @@ fn Level.row_end(self, at: Size, kind: Kind, name: [u8]) -> Size {
   require at <= @end
   claim at <= result <= @end
 
-  @view.run_end(at, @end, item => names.is_in_row(item.key(), kind, name))
+  @view.run_end(at, @end, key => names.is_in_row(key, kind, name))
 }
 
 // Leaps backward over what's left of a row.
@@ -245,5 +251,5 @@ fn Level.row_start(self, at: Size, kind: Kind, name: [u8]) -> Size {
   require @start <= at <= @end
   claim @start <= result <= at
 
-  @view.run_start(@start, at, item => names.is_in_row(item.key(), kind, name))
+  @view.run_start(@start, at, key => names.is_in_row(key, kind, name))
 }

@@ -2,15 +2,16 @@
 // code that it judges.
 
 import ../folders { Item, Marker, Page, Query, Row, no_byte_limit }
+import ./members { is_deleted, key_of }
 
 pub spec fn is_in_order<T: Item>(items: [T]) -> Bool {
   every j in 0..items.size {
-    every i in 0..j { items[i].key() <= items[j].key() }
+    every i in 0..j { key_of(items[i]) <= key_of(items[j]) }
   }
 }
 
 pub spec fn is_first_out_of_order<T: Item>(items: [T], at: Int) -> Bool {
-  0 < at < items.size and is_in_order(items[..at]) and items[at].key() < items[at - 1].key()
+  0 < at < items.size and is_in_order(items[..at]) and key_of(items[at]) < key_of(items[at - 1])
 }
 
 // Whether a key is inside a folder under the prefix, rather than directly under it.
@@ -49,7 +50,7 @@ pub spec fn listing<T: Item>(items: [T], query: Query) -> Listing<T> {
 }
 
 pub spec fn Listing.key_at(self, at: Int) -> [u8] {
-  if 0 <= at < @items.size { @items[at].key() } else { [] }
+  if 0 <= at < @items.size { key_of(@items[at]) } else { [] }
 }
 
 pub spec fn Listing.name_of(self, key: [u8]) -> [u8] { row_name(key, @prefix, @separator) }
@@ -58,7 +59,7 @@ pub spec fn Listing.name_at(self, at: Int) -> [u8] { @name_of(@key_at(at)) }
 // Whether an item is visible and under the prefix, so that some row has to stand for it.
 pub spec fn Listing.shows(self, at: Int) -> Bool {
   0 <= at < @items.size
-    and not (@hide_deleted and @items[at].is_deleted())
+    and not (@hide_deleted and is_deleted(@items[at]))
     and @key_at(at).starts_with(@prefix)
 }
 
@@ -86,7 +87,9 @@ pub spec fn Listing.is_listed_name(self, name: [u8], at: Int) -> Bool {
 }
 
 pub spec fn Listing.count_under(self, folder: [u8]) -> Int {
-  @items.count(item => item.key().starts_with(folder) and not (@hide_deleted and item.is_deleted()))
+  @items.count(
+    item => key_of(item).starts_with(folder) and not (@hide_deleted and is_deleted(item))
+  )
 }
 
 // The chain from a folder ends at the deepest one that still holds all of its visible items.

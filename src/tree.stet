@@ -6,6 +6,7 @@
 
 import ../folders { Item }
 import ./lemmas/lists
+import ./members { is_deleted, read_is_deleted }
 
 // A balanced tree of this height would have more items than a list can.
 pub const max_height = 70
@@ -28,7 +29,7 @@ pub type Node<T: Item> {
   where live <= size,
     size == left.size() + 1 + right.size(),
     height == max(left.height(), right.height()) + 1
-  claim @is_live != @item.is_deleted() and @live == @left.live() + Int(@is_live) + @right.live()
+  claim @is_live != is_deleted(@item) and @live == @left.live() + Int(@is_live) + @right.live()
 
 // Makes a node. Its caller works out the size and the height, and so deals with a full tree.
 pub fn Tree.branch(
@@ -43,7 +44,7 @@ pub fn Tree.branch(
   claim identical(result.items(), (old left).items() + [old item] + (old right).items())
   claim result.is_balanced() == are_balanced(old left, old right, 1)
 
-  is_live = not item.is_deleted()
+  is_live = not read_is_deleted(item)
   live = left.live() + Int(is_live) + right.live()
   :node(Node { left, item, is_live, right, size, live, height })
 }
@@ -63,7 +64,7 @@ pub inline fn Tree.into_parts(take self) -> (Tree<T>, T, Tree<T>) {
 
 pub spec fn Tree.items(self) -> [T] {
   claim result.size == @size()
-  claim result.count(item => not item.is_deleted()) == @live()
+  claim result.count(item => not is_deleted(item)) == @live()
 
   if self is :node(node) { node.left.items() + [node.item] + node.right.items() } else { [] }
 }
@@ -133,18 +134,25 @@ pub fn Tree.first_live(self, start: Size, end: Size) -> Size? {
   require start <= end <= @size()
   decreases @height()
   claim if result is some(first) { start <= first < end }
-  claim if result is some(first) { not @items()[first].is_deleted() }
-  claim every at in start..(result else end) { @items()[at].is_deleted() }
+  claim if result is some(first) { not is_deleted(@items()[first]) }
+  claim every at in start..(result else end) { is_deleted(@items()[at]) }
 
   :node(node) = self else return none
   if node.live == 0 { return none }
   middle = node.left.size()
+  prove every at in 0..middle { identical(@items()[at], node.left.items()[at]) }
+  prove identical(@items()[middle], node.item)
+  prove every at in middle + 1..node.size {
+    identical(@items()[at], node.right.items()[at - middle - 1])
+  }
+
   if start < middle and node.left.first_live(start, min(end, middle)) is some(first) {
     return first
   }
 
   if start <= middle < end and node.is_live { return middle }
   if end <= middle + 1 { return none }
+  prove every at in start..middle + 1 { is_deleted(@items()[at]) }
   middle + 1 + try node.right.first_live(max(start - middle - 1, 0), end - middle - 1)
 }
 
@@ -153,9 +161,9 @@ pub fn Tree.last_live(self, start: Size, end: Size) -> Size? {
   require start <= end <= @size()
   decreases @height()
   claim if result is some(last) { start <= last < end }
-  claim if result is some(last) { not @items()[last].is_deleted() }
+  claim if result is some(last) { not is_deleted(@items()[last]) }
   claim every at in start..end {
-    if not @items()[at].is_deleted() { result is some(last) and at <= last }
+    if not is_deleted(@items()[at]) { result is some(last) and at <= last }
   }
 
   :node(node) = self else return none
@@ -179,7 +187,7 @@ pub fn Tree.count_live(self, start: Size, end: Size) -> Size {
   require start <= end <= @size()
   decreases @height()
   claim result <= end - start
-  claim result == @items()[start..end].count(item => not item.is_deleted())
+  claim result == @items()[start..end].count(item => not is_deleted(item))
 
   :node(node) = self else return 0
   if end - start == node.size { return node.live }
@@ -190,7 +198,7 @@ pub fn Tree.count_live(self, start: Size, end: Size) -> Size {
     node.right.items(),
     start,
     end,
-    item => not item.is_deleted(),
+    item => not is_deleted(item),
   )
   prove identical(@items(), node.left.items() + [node.item] + node.right.items())
   var count = 0

@@ -1,6 +1,7 @@
 // Searches the items, however they're kept, and finds and counts those that a listing may show.
 
 import ../folders { Item }
+import ./members { is_deleted, key_of, read_is_deleted, read_key }
 import ./search
 import ./tree { Tree }
 
@@ -34,12 +35,12 @@ pub spec fn View.is_sound(self) -> Bool {
 }
 
 pub spec fn View.shows(self, at: Int) -> Bool {
-  0 <= at < @items().size and not (@hides_deleted and @items()[at].is_deleted())
+  0 <= at < @items().size and not (@hides_deleted and is_deleted(@items()[at]))
 }
 
 pub spec fn is_tally<T: Item>(live_before: [Size], items: [T]) -> Bool {
   live_before.size == items.size + 1 and every at in 0..=items.size {
-    live_before[at] == items[..at].count(item => not item.is_deleted())
+    live_before[at] == items[..at].count(item => not is_deleted(item))
   }
 }
 
@@ -63,7 +64,7 @@ pub fn tally<T: Item>(items: [T]) -> Tally {
   for at, item in items {
     invariant is_tally(live_before, items[..at]) and live == live_before[at]
 
-    if not item.is_deleted() { live += 1 }
+    if not read_is_deleted(item) { live += 1 }
     live_before.push(live)
   }
 
@@ -81,11 +82,11 @@ pub fn View.size(self) -> Size {
 
 pub fn View.key_at(self, at: Size) -> [u8] {
   require at < @size()
-  claim result == @items()[at].key()
+  claim result == key_of(@items()[at])
 
   match @source {
-    :plain(items) | :tallied(items, _) => items[at].key()
-    :tree(tree) => tree.item_at(at).key()
+    :plain(items) | :tallied(items, _) => read_key(items[at])
+    :tree(tree) => read_key(tree.item_at(at))
   }
 }
 
@@ -93,42 +94,44 @@ pub fn View.key_at(self, at: Size) -> [u8] {
 pub fn View.seek(self, start: Size, end: Size, key: [u8]) -> Size {
   require start <= end <= @size()
   claim start <= result <= end
-  claim result == start or @items()[result - 1].key() < key
-  claim result == end or key <= @items()[result].key()
+  claim result == start or key_of(@items()[result - 1]) < key
+  claim result == end or key <= key_of(@items()[result])
 
   match @source {
     :plain(items) | :tallied(items, _) => {
-      start + items[start..end].partition_point(item => item.key() < key)
+      start + items[start..end].partition_point(item => read_key(item) < key)
     }
-    :tree(tree) => tree.partition_point(start, end, item => item.key() < key)
+    :tree(tree) => tree.partition_point(start, end, item => read_key(item) < key)
   }
 }
 
-// Returns the position just after the run that begins at `start`. In start..end, the items that
+// Returns the position just after the run that begins at `start`. In start..end, the keys that
 // belong to the run have to come before those that don't.
-pub fn View.run_end(self, start: Size, end: Size, belongs: fn(T) -> Bool) -> Size {
+pub fn View.run_end(self, start: Size, end: Size, belongs: fn([u8]) -> Bool) -> Size {
   require start <= end <= @size()
   claim start <= result <= end
-  claim result == start or belongs(@items()[result - 1])
-  claim result == end or not belongs(@items()[result])
+  claim result == start or belongs(key_of(@items()[result - 1]))
+  claim result == end or not belongs(key_of(@items()[result]))
 
   match @source {
-    :plain(items) | :tallied(items, _) => search.run_end(items, start, end, belongs)
-    :tree(tree) => tree.partition_point(start, end, belongs)
+    :plain(items) | :tallied(items, _) =>
+      search.run_end(items, start, end, item => belongs(read_key(item)))
+    :tree(tree) => tree.partition_point(start, end, item => belongs(read_key(item)))
   }
 }
 
-// Returns the first position of the run that stops just before `end`. In start..end, the items that
+// Returns the first position of the run that stops just before `end`. In start..end, the keys that
 // belong to the run have to come after those that don't.
-pub fn View.run_start(self, start: Size, end: Size, belongs: fn(T) -> Bool) -> Size {
+pub fn View.run_start(self, start: Size, end: Size, belongs: fn([u8]) -> Bool) -> Size {
   require start <= end <= @size()
   claim start <= result <= end
-  claim result == end or belongs(@items()[result])
-  claim result == start or not belongs(@items()[result - 1])
+  claim result == end or belongs(key_of(@items()[result]))
+  claim result == start or not belongs(key_of(@items()[result - 1]))
 
   match @source {
-    :plain(items) | :tallied(items, _) => search.run_start(items, start, end, belongs)
-    :tree(tree) => tree.partition_point(start, end, item => not belongs(item))
+    :plain(items) | :tallied(items, _) =>
+      search.run_start(items, start, end, item => belongs(read_key(item)))
+    :tree(tree) => tree.partition_point(start, end, item => not belongs(read_key(item)))
   }
 }
 
@@ -144,7 +147,7 @@ pub fn View.first_visible(self, start: Size, end: Size) -> Size? {
   if start == end { return none }
   if not @hides_deleted { return start }
   match @source {
-    :plain(items) => start + try items[start..end].find_where(item => not item.is_deleted())
+    :plain(items) => start + try items[start..end].find_where(item => not read_is_deleted(item))
     :tallied(_, live_before) => {
       live_so_far = live_before[start]
       if live_before[start + 1] != live_so_far { return start }  // The usual case needs no search.
@@ -167,7 +170,8 @@ pub fn View.last_visible(self, start: Size, end: Size) -> Size? {
   if start == end { return none }
   if not @hides_deleted { return end - 1 }
   match @source {
-    :plain(items) => start + try items[start..end].find_last_where(item => not item.is_deleted())
+    :plain(items) =>
+      start + try items[start..end].find_last_where(item => not read_is_deleted(item))
     :tallied(_, live_before) => {
       live_so_far = live_before[end]
       rise = search.run_start(live_before, start, end, live => live == live_so_far)
@@ -180,12 +184,12 @@ pub fn View.last_visible(self, start: Size, end: Size) -> Size? {
 pub fn View.count_visible(self, start: Size, end: Size) -> Size {
   require start <= end <= @size()
   claim if @is_sound() {
-    result == @items()[start..end].count(item => not (@hides_deleted and item.is_deleted()))
+    result == @items()[start..end].count(item => not (@hides_deleted and is_deleted(item)))
   }
 
   if not @hides_deleted { return end - start }
   match @source {
-    :plain(items) => items[start..end].count(item => not item.is_deleted())
+    :plain(items) => items[start..end].count(item => not read_is_deleted(item))
     :tallied(_, live_before) => live_before[end] - live_before[start]
     :tree(tree) => tree.count_live(start, end)
   }

@@ -1,11 +1,13 @@
 // What the order of the keys means for the runs of a sorted list.
 
-import ../../folders { Item }
+import ../../folders { Item, Kind }
+import ../members { is_deleted, key_of }
+import ../names
 import ../rules { Listing, is_rolled_up }
 
 // The items in start..end are exactly those whose keys start with the prefix.
 pub spec fn is_run_of<T: Item>(items: [T], prefix: [u8], start: Int, end: Int) -> Bool {
-  every at in 0..items.size { items[at].key().starts_with(prefix) == (start <= at < end) }
+  every at in 0..items.size { key_of(items[at]).starts_with(prefix) == (start <= at < end) }
 }
 
 // The visible items in first..end are exactly those of one row, and all are under the prefix.
@@ -37,7 +39,7 @@ pub proof fn folder_count<T: Item>(listing: Listing<T>, first: Int, end: Int) {
   require is_span_of_row(listing, first, end)
   require is_rolled_up(listing.key_at(first), listing.prefix, listing.separator)
   claim listing.count_under(listing.name_at(first))
-    == listing.items[first..end].count(item => not (listing.hide_deleted and item.is_deleted()))
+    == listing.items[first..end].count(item => not (listing.hide_deleted and is_deleted(item)))
 
   name = listing.name_at(first)
 
@@ -45,8 +47,8 @@ pub proof fn folder_count<T: Item>(listing: Listing<T>, first: Int, end: Int) {
     listing.items,
     first,
     end,
-    item => item.key().starts_with(name) and not (listing.hide_deleted and item.is_deleted()),
-    item => not (listing.hide_deleted and item.is_deleted()),
+    item => key_of(item).starts_with(name) and not (listing.hide_deleted and is_deleted(item)),
+    item => not (listing.hide_deleted and is_deleted(item)),
   )
 }
 
@@ -63,4 +65,17 @@ proof fn count_in_span<T: Item>(
   }
 
   claim items.count(anywhere) == items[start..end].count(inside)
+}
+
+// In a sorted list, the keys on each side of a run's two edges show where all the others are.
+pub proof fn edges_show_run<T: Item>(items: [T], kind: Kind, name: [u8], start: Int, end: Int) {
+  require rules.is_in_order(items), 0 <= start <= end <= items.size
+  require start == 0 or key_of(items[start - 1]) < name
+  require start == items.size or name <= key_of(items[start])
+  require end == start or names.is_in_row(key_of(items[end - 1]), kind, name)
+  require end == items.size or not names.is_in_row(key_of(items[end]), kind, name)
+  claim every at, item in items {
+    (key_of(item) < name) == (at < start)
+      and names.is_in_row(key_of(item), kind, name) == (start <= at < end)
+  }
 }
