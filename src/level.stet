@@ -170,12 +170,13 @@ fn Level.walk_backward(self, end: Size, query: Query) -> Stretch {
     row_start = @row_start(last, kind, name)
     first = @view.first_visible(row_start, last) else last
     proof if is_sound { walks.names_in_order(listing) }
-    prove if is_sound {
-      listing.name_at(last) == name and listing.name_at(row_start) == name
-    }
 
+    // These are the row's edges. Without them the next step is slow, and importers may repeat it.
+    prove if is_sound { listing.name_at(last) == name }
+    prove if is_sound { listing.name_at(row_start) == name }
     prove if is_sound { listing.name_at(first) == name }
     prove if is_sound and @start < row_start { listing.name_at(row_start - 1) < name }
+
     prove if is_sound {
       runs.is_span_of_row(listing, first, last + 1) and walks.is_gap(listing, row_start)
     }

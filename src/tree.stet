@@ -140,18 +140,14 @@ pub fn Tree.first_live(self, start: Size, end: Size) -> Size? {
   :node(node) = self else return none
   if node.live == 0 { return none }
   middle = node.left.size()
-  prove every at in 0..middle { identical(@items()[at], node.left.items()[at]) }
-  prove identical(@items()[middle], node.item)
-  prove every at in middle + 1..node.size {
-    identical(@items()[at], node.right.items()[at - middle - 1])
-  }
-
   if start < middle and node.left.first_live(start, min(end, middle)) is some(first) {
     return first
   }
 
   if start <= middle < end and node.is_live { return middle }
   if end <= middle + 1 { return none }
+
+  // An importer's release needs this step if its `is_deleted` can panic.
   prove every at in start..middle + 1 { is_deleted(@items()[at]) }
   middle + 1 + try node.right.first_live(max(start - middle - 1, 0), end - middle - 1)
 }
