@@ -22,7 +22,27 @@ That prints `entry a`, `folder a/`, `folder b/` and `entry z`.
 
 **The keys have to be sorted by their bytes,** as `sort` sorts a list of Texts. That puts "a.txt" before "a/b", which sorting part by part doesn't. `list` can't test this without reading every key. If it's not so, rows may be missed or repeated, and a loop like the one above may never end. Call `check_order` once if you aren't sure.
 
-Items can be Texts, Strs, or your own type with a line for the trait `Item`, which gives its key as bytes and may say that it's deleted. demo/main.stet is a program that does that.
+Items can be Texts, Strs, or your own type with a line for the trait `Item`, which gives its key as bytes. An item counts as live unless that line also defines `is_deleted`:
+
+```stet
+import local/folders { Item, Query }
+
+data File { path: Text, is_deleted: Bool }
+
+File is Item {
+  fn key(self) -> [u8] { @path.bytes }
+  fn is_deleted(self) -> Bool { @is_deleted }
+}
+
+fn main() {
+  files = [File { path: "a", is_deleted: true }, File { path: "b", is_deleted: false }]
+  page = folders.list(files, Query { page_size: 10 })
+  for row in page.rows { Console.print("{row.kind} {row.name.utf8_lossy()}") }
+}
+```
+That prints just `entry b`. demo/main.stet is a longer example.
+
+**A field named `is_deleted` isn't enough.** The package only calls the function. If you leave that out, your deleted items are listed and counted, and nothing warns you.
 
 | A `Query` has | Default | Meaning |
 |-|-|-|
@@ -140,7 +160,7 @@ The proofs take an item's `key` and `is_deleted` as given, and suppose that they
   - test/million.stet times pages, and paging from end to end by rows and by bytes, on a million keys.
   - src/search.tests counts the searches' reads.
 - That a Store's changes are quick, and that its memory follows its items. test/changes.stet times changes and pages on a million keys, and makes two million puts and removals within 512 KB.
-- That a program which imports the package can be released, even under `must not panic`. test/importers.sh releases the two examples above, a program that calls every public function, and one with no Store that bans opt-outs.
+- That a program which imports the package can be released, even under `must not panic`. test/importers.sh releases the examples above, a program that calls every public function, and one with no Store that bans opt-outs.
 - That a Text's or a Str's key is its bytes, a `Query`'s defaults, and the wording of `OutOfOrder`.
 
 Pages are also compared with those of a slow, plain version, on generated stores and on every store that can be made of seven awkward keys. So are a Store's answers, after generated changes.

@@ -17,6 +17,8 @@ import ./src/view { Tally, View }
 // What the package needs to know about one of the caller's items.
 pub trait Item {
   key(self) -> [u8] uses nothing
+
+  // An item is live unless its type's line defines this. A field of the same name isn't enough.
   is_deleted(self) -> Bool uses nothing { false }
 }
 

@@ -1,10 +1,10 @@
 #!/bin/sh
-# Adds the package to a new project, as a user would, and releases and runs three programs there.
+# Adds the package to a new project, as a user would, and releases and runs some programs there.
 # The tests and the demo can't show that this works, since they're part of the package's project.
 # An importer's release proves `must not panic` again, for its own items and with fewer claims.
 . test/helpers/importer.sh
 
-# The first two are README.md's examples.
+# Prints one of README.md's examples.
 example() {
   awk -v wanted="$1" '/^```/ { inside = $0 == "```stet" && ++seen == wanted; next } inside' \
     "$package/README.md"
@@ -12,9 +12,13 @@ example() {
 
 mkdir src/store
 example 1 > src/main.stet
-example 2 > src/store/main.stet
+example 3 > src/store/main.stet
 
-# The third calls every public function, with a type of its own, and allows no panic anywhere.
+# A field named `is_deleted` hides an item only if the function is there too.
+example 2 | program deleted 'entry b'
+example 2 | grep -v 'fn is_deleted' | program only_a_field 'entry a' 'entry b'
+
+# This one calls every public function, with a type of its own, and allows no panic anywhere.
 mkdir src/strict
 cat > src/strict/main.stet <<'END'
 must not panic
@@ -60,7 +64,7 @@ sed -i.old '/^limits src\/main.stet$/a\
 rm package.stet.old
 grep -q 'nobody may use' package.stet
 
-stet release
+release_and_run
 out/main > printed
 out/store >> printed
 out/strict >> printed
