@@ -127,6 +127,37 @@ A Store is a balanced tree, at about 60 bytes an item more than a list, and free
 | Removing all of its 100 folders, each by its prefix | 80 ms |
 | Paging through a million entries, 1,000 at a time | 0.4 s |
 
+## A Store in a server
+Keep it in a type of your own, and share that through a port. Each method then works on the one Store, in place, while it holds the port's lock.
+
+```stet
+import local/folders { Query }
+import local/folders/store { Store }
+
+locked port Files = FileStore { put, size, names }
+
+type FileStore { store: Store<Text> = Store.empty() }
+
+fn FileStore.put(edit self, key: Str) { @store.put(key) }
+fn FileStore.size(self) -> Size { @store.size() }
+
+// A page borrows from the store, so this returns copies of its names.
+fn FileStore.names(self, prefix: Str) -> List<Text> {
+  @store.list(Query { prefix, page_size: 100 }).rows.map(row => row.name.utf8_lossy())
+}
+
+fn main() {
+  // A server starts its cores and answers its requests inside this block.
+  with Files = FileStore {} {
+    for key in ["b", "a/1", "a/2"] { Files.put(key) }
+    Console.print("{Files.size()} keys: {Files.names("").join(" ")}")
+  }
+}
+```
+That prints `3 keys: a/ b`. On a million keys, 10,000 such puts take about 15 ms in all. A panic in a method that edits ends the whole server, so if your item's `key` or `is_deleted` can panic, call them on a new item before you pass it in.
+
+**Don't keep a large Store in `shared_state`,** though it's the standard holder for a server's state. So that a panic can't leave the state half changed, it copies the whole Store for every change, even a change to another field. On a million keys, a put then takes 30 to 50 ms, and not a few µs.
+
 ## What's proved
 Here an item is *visible* if its key starts with the prefix, and it isn't hidden as deleted.
 
@@ -159,7 +190,7 @@ The proofs take an item's `key` and `is_deleted` as given, and suppose that they
   - tests/leaps.tests limits a page to less than a tenth of the steps that it takes to pass over one run of 20,000 items. It tries large folders, long runs of entries, repeated keys and deleted items, with each option and kind of marker and with seven prefixes, by `list`, by an Index and by a Store, and a Store's lookups too. It holds pages with a small byte limit to the same number of steps.
   - test/million.stet times pages, and paging from end to end by rows and by bytes, on a million keys.
   - src/search.tests counts the searches' reads.
-- That a Store's changes are quick, and that its memory follows its items. test/changes.stet times changes and pages on a million keys, and makes two million puts and removals within 512 KB.
+- That a Store's changes are quick, and that its memory follows its items. test/changes.stet times changes and pages on a million keys, and makes two million puts and removals within 512 KB. test/importers.sh gives the server's example a second for 10,000 puts on a million keys, from several cores at once.
 - That a program which imports the package can be released, even under `must not panic`. test/importers.sh releases the examples above, a program that calls every public function, and one with no Store that bans opt-outs.
 - That a Text's or a Str's key is its bytes, a `Query`'s defaults, and the wording of `OutOfOrder`.
 

@@ -18,6 +18,26 @@ example 3 > src/store/main.stet
 example 2 | program deleted 'entry b'
 example 2 | grep -v 'fn is_deleted' | program only_a_field 'entry a' 'entry b'
 
+example 4 | program server '3 keys: a/ b'
+
+# The same server starts with a million keys, and each put is a unit of work, as a request is.
+{
+  printf 'import cores\nimport tasks\n'
+  example 4 | sed '/^fn main/,$d'
+  cat <<'END'
+fn main() {
+  new_keys = List.filled_by(10_000, number => "{(number * 97).zero_pad(7)}.new")
+  store = Store.new(List.filled_by(1_000_000, number => number.zero_pad(7)))
+  with Files = FileStore { store } {
+    start = Clock.monotonic()
+    _ = cores.map(new_keys, key => tasks.isolated(() => Files.put(key)))
+    elapsed = Clock.monotonic() - start
+    Console.print("{Files.size()} {if elapsed < 1s { "in time" } else { "took {elapsed}" }}")
+  }
+}
+END
+} | program busy_server '1010000 in time'
+
 # This one calls every public function, with a type of its own, and allows no panic anywhere.
 mkdir src/strict
 cat > src/strict/main.stet <<'END'
