@@ -1,8 +1,8 @@
-// Reads an item's key, and whether it's deleted, in a way that proofs needn't look into.
+// Gives an item's key, and whether it's deleted, in a way that proofs needn't look into.
 //
 // An importer who has claims proves the package's again, for their own item. A proof that sees
 // `item.key()` sees their code, and may get lost in a slice, or stop at a panic. So the package's
-// code calls the last two functions here, and its proofs use the first two.
+// proofs use `key_of` and `is_deleted`, and its code calls `read_key`.
 
 import ../folders { Item }
 
@@ -19,15 +19,11 @@ pub spec fn is_deleted<T: Item>(item: T) -> Bool {
   item.is_deleted() returns _ and item.is_deleted()
 }
 
+// There's none like this for `is_deleted`, since an item's may list its own children, and then the
+// claim would depend on itself.
 pub fn read_key<T: Item>(item: T) -> [u8] {
   from item
   claim result == key_of(item)
 
   item.key()
-}
-
-pub fn read_is_deleted<T: Item>(item: T) -> Bool {
-  claim result == is_deleted(item)
-
-  item.is_deleted()
 }

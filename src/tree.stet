@@ -6,7 +6,7 @@
 
 import ../folders { Item }
 import ./lemmas/lists
-import ./members { is_deleted, read_is_deleted }
+import ./members { is_deleted }
 
 // A balanced tree of this height would have more items than a list can.
 pub const max_height = 70
@@ -44,7 +44,7 @@ pub fn Tree.branch(
   claim identical(result.items(), (old left).items() + [old item] + (old right).items())
   claim result.is_balanced() == are_balanced(old left, old right, 1)
 
-  is_live = not read_is_deleted(item)
+  is_live = not item.is_deleted()
   live = left.live() + Int(is_live) + right.live()
   :node(Node { left, item, is_live, right, size, live, height })
 }

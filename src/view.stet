@@ -1,7 +1,7 @@
 // Searches the items, however they're kept, and finds and counts those that a listing may show.
 
 import ../folders { Item }
-import ./members { is_deleted, key_of, read_is_deleted, read_key }
+import ./members { is_deleted, key_of, read_key }
 import ./search
 import ./tree { Tree }
 
@@ -64,7 +64,7 @@ pub fn tally<T: Item>(items: [T]) -> Tally {
   for at, item in items {
     invariant is_tally(live_before, items[..at]) and live == live_before[at]
 
-    if not read_is_deleted(item) { live += 1 }
+    if not item.is_deleted() { live += 1 }
     live_before.push(live)
   }
 
@@ -147,7 +147,7 @@ pub fn View.first_visible(self, start: Size, end: Size) -> Size? {
   if start == end { return none }
   if not @hides_deleted { return start }
   match @source {
-    :plain(items) => start + try items[start..end].find_where(item => not read_is_deleted(item))
+    :plain(items) => start + try items[start..end].find_where(item => not item.is_deleted())
     :tallied(_, live_before) => {
       live_so_far = live_before[start]
       if live_before[start + 1] != live_so_far { return start }  // The usual case needs no search.
@@ -170,8 +170,7 @@ pub fn View.last_visible(self, start: Size, end: Size) -> Size? {
   if start == end { return none }
   if not @hides_deleted { return end - 1 }
   match @source {
-    :plain(items) =>
-      start + try items[start..end].find_last_where(item => not read_is_deleted(item))
+    :plain(items) => start + try items[start..end].find_last_where(item => not item.is_deleted())
     :tallied(_, live_before) => {
       live_so_far = live_before[end]
       rise = search.run_start(live_before, start, end, live => live == live_so_far)
@@ -189,7 +188,7 @@ pub fn View.count_visible(self, start: Size, end: Size) -> Size {
 
   if not @hides_deleted { return end - start }
   match @source {
-    :plain(items) => items[start..end].count(item => not read_is_deleted(item))
+    :plain(items) => items[start..end].count(item => not item.is_deleted())
     :tallied(_, live_before) => live_before[end] - live_before[start]
     :tree(tree) => tree.count_live(start, end)
   }
