@@ -143,6 +143,9 @@ pub fn Store.get(self, key: [u8]) -> read T? {
   claim identical(result, live else @contents().first_where(item => item.key() == key))
 
   (start, end) = @run_of(:entry, key)
+
+  // This restates the run in the claim's own words, which an importer's release needs.
+  prove every at, item in @contents() { (item.key() == key) == (start <= at < end) }
   if start == end { return none }
   @tree.item_at(@tree.first_live(start, end) else start)
 }

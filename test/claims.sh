@@ -87,4 +87,34 @@ unrelated unrelated_panicking "$panicking"
 reliant reliant_sliced "$sliced"
 reliant reliant_panicking "$panicking"
 
+# README.md's ways round its limits: a Store's position, a kept answer, and a key that can't panic.
+program ways_round 'false true' <<'END'
+import local/folders { Item, Query }
+import local/folders/store { Store }
+
+data Folder { record: List<u8>, size: Size, inside: Size, is_empty: Bool }
+
+Folder is Item {
+  fn key(self) -> [u8] { @record.first_items(@size) }
+  fn is_deleted(self) -> Bool { @is_empty }
+}
+
+fn add(edit store: Store<Folder>, take folder: Folder) {
+  claim identical(store.get((old folder).key()), old folder)
+
+  store.put(folder)
+}
+
+fn shows_nothing(store: Store<Folder>) -> Bool {
+  store.list(Query { page_size: 1 }).rows.is_empty()
+}
+
+fn main() {
+  var stores = List.filled_by(2, _ => Store<Folder>.empty())
+  folder = Folder { record: "axyz".bytes, size: 1, inside: 1, is_empty: shows_nothing(stores[1]) }
+  add(edit stores[0], folder)
+  Console.print("{stores[0].get("a") is none} {shows_nothing(stores[0])}")
+}
+END
+
 release_and_run
