@@ -1,7 +1,7 @@
 # Notes
 
 ## Open questions about the spec
-- What should happen when one row's name is longer than the whole byte limit? The ticket has a page stop before a row that would take it over, but then paging could never get past that row, which breaks rules 1 and 9. So for now it gets a page to itself, and that page is over the limit. Failing would keep the limit, but would hide the rows beyond it.
+None.
 
 ## Rules that must always hold
 1. When I page through a list that hasn't changed, in either direction, I see each entry and each folder exactly once, in order.
@@ -16,6 +16,7 @@
 10. A byte limit only shortens a page, at the end away from its marker. Each row that's left has the same kind, name, position and count as without it.
 11. A page's names never add up to more than its byte limit, unless the page is one row that's too long by itself.
 12. A program that gives no byte limit builds, and gets the same answers as fast, as if there were no such option.
+13. A program that runs correctly with my own type of item isn't refused at release over something inside the package, apart from the limits that README.md gives.
 
 ## Other rules
 - The key "a/" is an entry inside the folder "a/", and not beside it. The key "a" is an entry beside that folder.

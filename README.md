@@ -158,6 +158,18 @@ That prints `3 keys: a/ b`. On a million keys, 10,000 such puts take about 15 ms
 
 **Don't keep a large Store in `shared_state`,** though it's the standard holder for a server's state. So that a panic can't leave the state half changed, it copies the whole Store for every change, even a change to another field. On a million keys, a put then takes 30 to 50 ms, and not a few µs.
 
+## Releasing your program
+If your program has no claims and no `must` line, its release proves nothing about your item. So the key may be any part of a field, `key` and `is_deleted` may panic, and an item may hold Stores and Indexes.
+
+If it has any claim, or a `must` line that needs one, its release proves some of the package's claims again for your item. That works for such items too, but can take half a minute. These are the limits that we know of:
+
+| If your program has | It may be refused for | So instead |
+|-|-|-|
+| Any claim, or a `must` line that needs one | An item that holds a Store of its own type, such as a Folder with a `Store<Folder>` | Keep those Stores in a List beside the items, and give the item its Store's position. |
+| The same | An item whose `key` or `is_deleted` calls this package on items of its own type | Work the answer out before you put or index the item, and keep it in a field. |
+| A claim that relies on what `put` or `remove` does | A `key` that could panic, such as `@record[..@size]` | Write one that can't, such as `@record.first_items(@size)`. |
+| `must not panic` | A Store of items with more than about 8 KB of arrays, which may not fit the stack | Use Lists for those, or release with the `--stack` that the message gives. |
+
 ## What's proved
 Here an item is *visible* if its key starts with the prefix, and it isn't hidden as deleted.
 
@@ -192,6 +204,8 @@ The proofs take an item's `key` and `is_deleted` as given, and suppose that they
   - src/search.tests counts the searches' reads.
 - That a Store's changes are quick, and that its memory follows its items. test/changes.stet times changes and pages on a million keys, and makes two million puts and removals within 512 KB. test/importers.sh gives the server's example a second for 10,000 puts on a million keys, from several cores at once.
 - That a program which imports the package can be released, even under `must not panic`. test/importers.sh releases the examples above, a program that calls every public function, and one with no Store that bans opt-outs.
+  - test/items.sh releases programs whose items have part of a field as their key, can panic, or hold Stores. One calls every public function with an item for which the package's claims can't be proved, to show that none is needed.
+  - test/claims.sh and test/folder_of_folders.sh release programs that have claims of their own. The first includes the ways round the first three limits above.
 - That a Text's or a Str's key is its bytes, a `Query`'s defaults, and the wording of `OutOfOrder`.
 
 Pages are also compared with those of a slow, plain version, on generated stores and on every store that can be made of seven awkward keys. So are a Store's answers, after generated changes.

@@ -5,8 +5,9 @@
 
 pub module
 
-// An importer's release proves this again, from only types, contracts and short claims. So each
-// bound that a guard needs is stated by itself, even where a longer claim implies it.
+// An importer's release proves this again. If a guard needs more than types, contracts and short
+// claims, it proves the long ones too, for the importer's item. So each bound that a guard needs is
+// stated by itself, even where a longer claim implies it.
 must not panic
 
 import ./src/level { Level }
