@@ -167,7 +167,7 @@ If it has any claim, or a `must` line that needs one, its release proves some of
 |-|-|-|
 | Any claim, or a `must` line that needs one | An item that holds a Store of its own type, such as a Folder with a `Store<Folder>` | Keep those Stores in a List beside the items, and give the item its Store's position. |
 | The same | An item whose `key` or `is_deleted` calls this package on items of its own type | Work the answer out before you put or index the item, and keep it in a field. |
-| A claim that relies on what `put` or `remove` does | A `key` that could panic, such as `@record[..@size]` | Write one that can't, such as `@record.first_items(@size)`. |
+| A claim that relies on what a Store's changes or lookups do | A `key` or `is_deleted` that could panic, such as `@record[..@size]` | Write one that can't, such as `@record.first_items(@size)`. |
 | `must not panic` | A Store of items with more than about 8 KB of arrays, which may not fit the stack | Use Lists for those, or release with the `--stack` that the message gives. |
 
 ## What's proved
