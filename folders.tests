@@ -1,3 +1,5 @@
+import ./tests/samples { Object, object, objects }
+
 const keys: List<Text> = ["a", "a.txt", "a/b", "a/c/d", "a/c/e", "a0", "b/c"]
 
 fn names(page: Page) -> List<Text> { page.rows.map(row => row.name.utf8_lossy()) }
@@ -106,20 +108,8 @@ test "a marker from outside the prefix never brings in keys from outside it" {
   expect names(list(keys, Query { prefix: "a/", page_size: 9, marker })) == ["a/b", "a/c/"]
 }
 
-data File { path: Text, deleted: Bool }
-
-File is Item {
-  fn key(self) -> [u8] { @path.bytes }
-  fn is_deleted(self) -> Bool { @deleted }
-}
-
-// A path that starts with "-" makes a deleted file.
-fn files(paths: [Str]) -> List<File> {
-  paths.map(path => File { path: path.trim_prefix("-"), deleted: path.starts_with("-") })
-}
-
 test "deleted items are hidden, and so is a folder that holds nothing else" {
-  items = files(["-a", "-b/1", "-b/2/x", "-c/1", "c/2/x", "-c/3", "d"])
+  items = objects(["-a", "-b/1", "-b/2/x", "-c/1", "c/2/x", "-c/3", "d"])
   expect names_under(items, "") == ["c/", "d"]
   expect names_under(items, "b/").is_empty()
   expect names_under(items, "c/") == ["c/2/"]
@@ -127,43 +117,43 @@ test "deleted items are hidden, and so is a folder that holds nothing else" {
 
 test "deleted items are listed if the query asks" {
   query = Query { page_size: 9, hide_deleted: false }
-  expect names(list(files(["-a", "-b/1", "c"]), query)) == ["a", "b/", "c"]
+  expect names(list(objects(["-a", "-b/1", "c"]), query)) == ["a", "b/", "c"]
 }
 
 test "no page is offered that would hold only deleted items" {
-  items = files(["-a", "-b/1", "c", "-d/1", "-e"])
+  items = objects(["-a", "-b/1", "c", "-d/1", "-e"])
   page = list(items, Query { page_size: 1, marker: each(Marker.first, Marker.last) })
   expect names(page) == ["c"] and page.previous is none and page.next is none
 }
 
 test "a row's position is that of its first visible item" {
-  items = files(["-a", "a", "a", "-b/1", "b/2", "b/3"])
+  items = objects(["-a", "a", "a", "-b/1", "b/2", "b/3"])
   page = list(items, Query { page_size: 2, marker: each(Marker.first, Marker.last) })
   expect page.rows.map(row => row.position) == [1, 4]
 }
 
 test "a marker resumes in the right place after the list has changed" {
-  var items = files(["a", "b/1", "c"])
+  var items = objects(["a", "b/1", "c"])
   marker = try list(items, Query { page_size: 2 }).next
   items[1].deleted = true
-  items.insert(0, File { path: "0", deleted: false })
+  items.insert(0, object("0"))
   expect names(list(items, Query { page_size: 2, marker })) == ["c"]
 }
 
-fn counts(items: [File], query: Query) -> List<Size?> {
+fn counts(items: [Object], query: Query) -> List<Size?> {
   list(items, query).rows.map(row => row.descendants)
 }
 
 test "a folder counts the visible items at any depth, but not the entry of the same name" {
-  items = files(["a", "-a/0", "a/1", "-a/2", "a/3/x", "a/3/y/z", "-a/4", "b/"])
+  items = objects(["a", "-a/0", "a/1", "-a/2", "a/3/x", "a/3/y/z", "-a/4", "b/"])
   query = Query { page_size: 9, count_descendants: true, marker: each(Marker.first, Marker.last) }
   expect counts(items, query) == [none, 3, 1]
   expect counts(items, Query { ..query, hide_deleted: false }) == [none, 6, 1]
   expect counts(items, Query { ..query, count_descendants: false }) == [none, none, none]
 }
 
-fn joined(paths: [Str]) -> List<Text> {
-  names(list(files(paths), Query { page_size: 9, join_chains: true }))
+fn joined(written: [Str]) -> List<Text> {
+  names(list(objects(written), Query { page_size: 9, join_chains: true }))
 }
 
 test "a chain of single-child folders is one row" {
@@ -199,12 +189,12 @@ test "the failure says which item is out of order" {
 }
 
 test "an index refuses a list that's out of order" {
-  expect Index.new(files(["b", "a"])) fails OutOfOrder { position: 1 }
+  expect Index.new(objects(["b", "a"])) fails OutOfOrder { position: 1 }
 }
 
 test "an index's items can be taken back, changed and indexed again" {
   query = Query { page_size: 9 }
-  before = Index.new(files(["a/1", "-b/1"]))
+  before = Index.new(objects(["a/1", "-b/1"]))
   expect names(before.list(query)) == ["a/"]
 
   var items = before.into_items()

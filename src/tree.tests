@@ -1,4 +1,4 @@
-import ../tests/plain { Object }
+import ../tests/samples { Object }
 import ./edits
 
 fn numbered(count: Size) -> List<Object> {
@@ -44,7 +44,7 @@ test "any range is searched and counted as a list's would be" (deleted: List<Boo
 }
 
 test "a partition point is found, wherever it is" {
-  tree = edits.tree_of(List.filled_by(20, at => Object { key: [u8(at)], deleted: false }))
+  tree = edits.tree_of(List.filled_by(20, at => Object { key: [u8(at)] }))
   for end in 0..=tree.size() {
     for start in 0..=end {
       for point in start..=end {

@@ -1,10 +1,11 @@
 // Changes stores of a million keys, checks the answers, and checks that the changes stay quick and
 // that memory follows the items held.
 
-import folders { Item, Page, Query }
+import folders { Page, Query }
 import random
 import tasks
 import ../store { Store }
+import ../tests/samples { Object }
 
 const store_size = 1_000_000
 
@@ -15,13 +16,6 @@ const time_limit = 10s
 const queue_limits = tasks.Limits { memory: 512 << 10 }
 
 const ten_folders = Query { page_size: 10, count_descendants: true }
-
-data Object { key: Text, deleted: Bool = false }
-
-Object is Item {
-  fn key(self) -> [u8] { @key.bytes }
-  fn is_deleted(self) -> Bool { @deleted }
-}
 
 data Wrong { what: Text }
 
@@ -42,7 +36,12 @@ fn time(what: Str, work: fn() fails Wrong) {
 }
 
 // There are 100 folders of 10,000 keys, and the keys sort as their numbers do.
-fn key_of(number: Int) -> Text { "{(number / 10_000).zero_pad(3)}/{number.zero_pad(7)}.jpg" }
+fn key_of(number: Int) -> List<u8> {
+  "{(number / 10_000).zero_pad(3)}/{number.zero_pad(7)}.jpg".into_bytes()
+}
+
+// Its key is just the number, so it's in no folder.
+fn flat_object(number: Int) -> Object { Object { key: number.zero_pad(7).into_bytes() } }
 
 fn sample_objects() -> List<Object> {
   List.filled_by(store_size, number => Object { key: key_of(number), deleted: number % 10 < 3 })
@@ -56,7 +55,7 @@ fn is_plain_page(page: Page, store: Store<Object>, query: Query) -> Bool {
 fn change_at_random(edit store: Store<Object>, edit rng: random.Rng) {
   key = key_of(rng.below(store_size))
   match rng.below(3) {
-    0 => store.put(Object { key: "{key}.new" })
+    0 => store.put(Object { key: concat([key, ".new"]) })
     1 => store.put(Object { key, deleted: true })
     else => store.remove(key)
   }
@@ -88,7 +87,7 @@ fn try_scattered_changes() {
   time("100,000 changes, each followed by a page of 10 folders", () => {
     for _ in 0..100_000 {
       change_at_random(edit store, edit rng)
-      query.marker = :after(key_of(rng.below(store_size * 9 / 10)).into_bytes())
+      query.marker = :after(key_of(rng.below(store_size * 9 / 10)))
       confirm(store.list(query).rows.size == 10, "a page's size")
     }
   })
@@ -119,7 +118,7 @@ fn try_puts(order: Str, number_at: fn(Int) -> Int) {
 }
 
 fn try_one_flat_folder() {
-  store = Store.new(List.filled_by(store_size, number => Object { key: number.zero_pad(7) }))
+  store = Store.new(List.filled_by(store_size, flat_object))
   time("all entries, forward by 1,000", () => {
     var query = Query { page_size: 1000 }, seen = 0
     loop {
@@ -145,15 +144,15 @@ fn page_time(store: Store<Object>) -> Duration {
 }
 
 fn try_queue() {
-  var store = Store.new(List.filled_by(1000, number => Object { key: number.zero_pad(7) }))
+  var store = Store.new(List.filled_by(1000, flat_object))
   at_first = page_time(store)
   for number in 0..2_000_000 {
-    store.put(Object { key: (number + 1000).zero_pad(7) })
+    store.put(flat_object(number + 1000))
     store.remove(number.zero_pad(7))
   }
 
   confirm(page_time(store) < at_first * 5, "a page got slower")
-  last_keys = List.filled_by(1000, number => Object { key: (2_000_000 + number).zero_pad(7) })
+  last_keys = List.filled_by(1000, number => flat_object(2_000_000 + number))
   confirm(store.into_items() == last_keys, "the queue's keys")
 }
 

@@ -1,8 +1,9 @@
 // Lists stores of a million keys, checks the answers, and checks that a page takes much less time
 // than reading the keys does.
 
-import folders { Index, Item, Marker, Page, PageSize, Query }
+import folders { Index, Marker, Page, PageSize, Query }
 import ../store { Store }
+import ../tests/samples { Object }
 
 const store_size = 1_000_000
 
@@ -16,13 +17,6 @@ const most_paging_slowdown = 20
 
 // Paging by 100 bytes would take hours if each page did work for its whole page size.
 const byte_paging_limit = 10s
-
-data Object { key: Text, deleted: Bool = false }
-
-Object is Item {
-  fn key(self) -> [u8] { @key.bytes }
-  fn is_deleted(self) -> Bool { @deleted }
-}
 
 data Wrong { what: Text }
 
@@ -52,8 +46,8 @@ fn confirm_leaps(what: Str, full_pass: Duration, is_right: fn() -> Bool) {
 }
 
 // Ten folders, each with a chain that leads to 100,000 items.
-fn nested_key(number: Int) -> Text {
-  "user{number / 100_000}/photos/2026/{number.zero_pad(7)}.jpg"
+fn nested_key(number: Int) -> List<u8> {
+  "user{number / 100_000}/photos/2026/{number.zero_pad(7)}.jpg".into_bytes()
 }
 
 fn has_counts(page: Page, folder_count: Int, descendants: Int) -> Bool {
@@ -139,7 +133,8 @@ fn pages_backward_in_order(store: [Object], page_size: PageSize) -> Bool {
 }
 
 fn try_one_flat_folder() {
-  store = List.filled_by(store_size, number => Object { key: "{number.zero_pad(7)}.jpg" })
+  store =
+    List.filled_by(store_size, number => Object { key: "{number.zero_pad(7)}.jpg".into_bytes() })
   at_once = time("all entries, on one page", () => pages_forward_in_order(store, Int.max_value()))
   forward = time("all entries, forward by 1,000", () => pages_forward_in_order(store, 1000))
   confirm(forward < at_once * most_paging_slowdown, "paging forward was too slow")
@@ -179,7 +174,7 @@ fn confirm_pages_by_ten(source: Str, list_page: fn(Query) -> Summary) {
 }
 
 fn try_byte_limit() {
-  objects = List.filled_by(store_size, number => Object { key: number.zero_pad(10) })
+  objects = List.filled_by(store_size, number => Object { key: number.zero_pad(10).into_bytes() })
   confirm_pages_by_ten("a list", query => summary(folders.list(objects, query)))
   index = Index.new(objects)
   confirm_pages_by_ten("an index", query => summary(index.list(query)))

@@ -2,12 +2,8 @@
 
 import folders { ByteLimit, Index, Marker, Page, Query }
 import ../store { Store }
-import ./plain { Listing, Object }
-
-// A key that starts with "-" makes a deleted object.
-fn objects(keys: [Str]) -> List<Object> {
-  keys.map(key => Object { key: key.trim_prefix("-").bytes, deleted: key.starts_with("-") })
-}
+import ./plain { Listing }
+import ./samples { Object, object, objects }
 
 fn six_objects() -> List<Object> { objects(["a", "bb", "ccc/1", "ccc/2", "dd", "e"]) }
 
@@ -92,7 +88,7 @@ test "a shortened page's marker works after the store has changed" {
   first = plain.listing_of(store.list(query))
   expect describe(first) == ["a", "bb"]
 
-  store.put(Object { key: "c".bytes, deleted: false })
+  store.put(object("c"))
   store.remove("dd")
   query.marker = try first.next
   second = plain.listing_of(store.list(query))

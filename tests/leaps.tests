@@ -6,7 +6,7 @@ import folders { Index, Marker, Query }
 import sim
 import tasks
 import ../store { Store }
-import ./plain { Object }
+import ./samples { Object }
 
 const run_size = 20_000
 
@@ -140,7 +140,7 @@ test "a huge page size with a small byte limit costs what a few rows do" {
 
 // Lists a folder between the entries "a" and "z", with room for only the nearer of those.
 fn expect_quick_stop_at(folder: [Object], query: Query) {
-  entries = ["a", "z"].map(key => Object { key: key.bytes, deleted: false })
+  entries = samples.objects(["a", "z"])
   store = entries[..1] + folder + entries[1..]
   expect folders.list(store, query).rows.size == 1
   expect is_quick(() => { _ = folders.list(store, query) })

@@ -2,7 +2,8 @@
 
 import folders { Index, Marker, Query }
 import ../store { Store }
-import ./plain { Line, Object }
+import ./plain { Line }
+import ./samples { Object }
 
 // With few symbols, keys often share parts. Any of them may be the separator, so it's tried at both
 // ends of the byte range, and with symbols that sort just before and after it.
@@ -255,7 +256,7 @@ test "no one change to a small store upsets the paging" {
   query = Query { page_size: 1, marker, join_chains: true }
 
   // Its chains can shrink or grow, and its rows can go, whether or not the marker is on them.
-  objects = ["./././0", "./0/0", "0", "0/0/0"].map(key => Object { key: key.bytes, deleted: false })
+  objects = samples.objects(["./././0", "./0/0", "0", "0/0/0"])
   words: List<Word> = [
     [:dot],
     [:dot, :slash],

@@ -1,14 +1,8 @@
 // A slow, plain version of the listing and of a store, written from the spec's words. It reads
 // every item, takes keys apart at their separators, and uses only the package's types.
 
-import folders { Item, Kind, Marker, Page, Query, Row }
-
-pub data Object { key: List<u8>, deleted: Bool }
-
-pub Object is Item {
-  fn key(self) -> [u8] { @key }
-  fn is_deleted(self) -> Bool { @deleted }
-}
+import folders { Kind, Marker, Page, Query, Row }
+import ./samples { Object }
 
 // A row that owns its name, so that it can be built up and kept.
 pub data Line { kind: Kind, name: List<u8>, position: Size, descendants: Size? }
