@@ -1,8 +1,7 @@
+import ./tests/helpers { names }
 import ./tests/samples { Object, object, objects }
 
 const keys: List<Text> = ["a", "a.txt", "a/b", "a/c/d", "a/c/e", "a0", "b/c"]
-
-fn names(page: Page) -> List<Text> { page.rows.map(row => row.name.utf8_lossy()) }
 
 fn names_under(items: [any Item], prefix: Str) -> List<Text> {
   names(list(items, Query { prefix, page_size: 100 }))

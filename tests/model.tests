@@ -1,7 +1,8 @@
 // Compares the package with the plain version, on generated stores and on every small one.
 
-import folders { Index, Marker, Query }
+import folders { Marker, Query }
 import ../store { Store }
+import ./helpers { agreed_page }
 import ./plain { Line }
 import ./samples { Object }
 
@@ -64,11 +65,7 @@ fn query_of(prefix: [u8], request: Request) -> Query {
 }
 
 fn expect_plain_page(store: [Object], query: Query) {
-  expected = plain.listing(store, query)
-  expect plain.listing_of(folders.list(store, query)) == expected
-  index = Index<Object>.new(store)
-  expect plain.listing_of(index.list(query)) == expected
-  expect plain.listing_of(Store<Object>.new(store).list(query)) == expected
+  expect plain.listing_of(agreed_page(store, query)) == plain.listing(store, query)
 }
 
 fn expect_each_row_once(store: [Object], query: Query) {

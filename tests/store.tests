@@ -2,6 +2,7 @@
 
 import folders { OutOfOrder, Page, Query }
 import ../store { Store }
+import ./helpers { describe, names }
 import ./samples { Object, object, objects }
 
 test "a store starts empty" {
@@ -25,13 +26,6 @@ test "a store's items can be read by position, copied and taken back" {
 }
 
 const counted = Query { page_size: 9, count_descendants: true }
-
-fn describe(page: Page) -> List<Text> {
-  page.rows.map(row => {
-    count = if row.descendants is some(descendants) { ", count {descendants}" } else { "" }
-    "{row.kind} {row.name.utf8_lossy()} at {row.position}{count}"
-  })
-}
 
 fn store_of_five() -> Store<Object> {
   var store = Store<Object>.empty()
@@ -98,8 +92,6 @@ test "a chain shrinks and grows as items are put" {
   store.put(object("-x/q"))
   expect describe(store.list(query)) == ["folder x/y/z/ at 1, count 2", "entry y at 3"]
 }
-
-fn names(page: Page) -> List<Text> { page.rows.map(row => row.name.utf8_lossy()) }
 
 test "a marker from before a change works after it" {
   var query = Query { ..counted, page_size: 2, join_chains: true }
