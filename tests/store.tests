@@ -125,3 +125,15 @@ test "removing a key takes all of its copies" {
   expect store.remove("") == objects([""])
   expect store.into_items() == objects(["k/1"])
 }
+
+test "a copy of a Store keeps its items when a prefix is removed from the original" {
+  var original = Store.new(objects(["a/b", "a/c/d", "-a/cat", "a/d"]))
+  copied = copy original
+  expect original.remove_prefix("a/c") == objects(["a/c/d", "-a/cat"])
+
+  for (store, size, count) in [(original, 2, 2), (copied, 4, 3)] {
+    page = store.list(counted)
+    expect store.size() == size and describe(page) == ["folder a/ at 0, count {count}"]
+    expect page.previous is none and page.next is none
+  }
+}
