@@ -187,11 +187,11 @@ test "the failure says which item is out of order" {
   expect "{OutOfOrder { position: 2 }}" == "the key of item 2 sorts before the one that it follows"
 }
 
-test "an index refuses a list that's out of order" {
+test "an Index refuses a list that's out of order" {
   expect Index.new(objects(["b", "a"])) fails OutOfOrder { position: 1 }
 }
 
-test "an index's items can be taken back, changed and indexed again" {
+test "an Index's items can be taken back, changed and indexed again" {
   query = Query { page_size: 9 }
   before = Index.new(objects(["a/1", "-b/1"]))
   expect names(before.list(query)) == ["a/"]

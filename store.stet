@@ -1,4 +1,4 @@
-// A store that can be both changed and listed.
+// Keeps items that can be both changed and listed.
 
 pub module
 
@@ -15,8 +15,8 @@ import ./src/rules
 import ./src/tree { Tree }
 import ./src/view { View }
 
-// Items that are kept in order while they change. It suits a store that takes uploads and deletions
-// while it's browsed.
+// Items that are kept in order while they change. It suits a service that takes uploads and
+// deletions while it's browsed.
 pub type Store<T: Item + Owned> { tree: Tree<T> }
   claim rules.is_in_order(@tree.items())
   claim @tree.is_balanced()
@@ -91,7 +91,7 @@ pub fn Store.remove(edit self, key: [u8]) -> ignorable List<T> {
 }
 
 // Takes out every item whose key starts with the prefix, deleted or not, and returns them in order.
-// To delete a folder, pass its name, separator included. The empty prefix empties the store.
+// To delete a folder, pass its name, separator included. The empty prefix empties the Store.
 pub fn Store.remove_prefix(edit self, prefix: [u8]) -> ignorable List<T> {
   claim identical(result, (old self).contents().filter(item => item.key().starts_with(prefix)))
   claim identical(

@@ -1,4 +1,4 @@
-// A program that uses the package. It browses a small store of files, some of them deleted.
+// A program that uses the package. It browses a short list of files, some of them deleted.
 
 import folders { Item, Query, Row }
 

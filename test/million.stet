@@ -77,9 +77,9 @@ fn try_deleted_items() {
 
   start = Clock.monotonic()
   index = Index.new(items)
-  Console.print("building an index: {Clock.monotonic() - start}")
+  Console.print("building an Index: {Clock.monotonic() - start}")
   confirm_leaps(
-    "nearly all deleted, by index",
+    "nearly all deleted, by an Index",
     full_pass,
     () => has_counts(index.list(query), 5, 1),
   )

@@ -77,7 +77,7 @@ test "a joined chain takes up bytes, and a hidden item doesn't" {
     == [["entry a at 0", chain], ["entry e at 3", "entry f at 4"]]
 }
 
-test "a shortened page's marker works after the store has changed" {
+test "a shortened page's marker works after the Store has changed" {
   var store = Store.new(six_objects), query = limited(6)
   first = store.list(query)
   expect describe(first) == [a, bb]

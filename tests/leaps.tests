@@ -41,7 +41,7 @@ const prefixes: List<Text> = ["", "m/", "m/mixed/", "z/", "m/entry1", "m/gone", 
 
 fn Run.key(self, number: Int) -> List<u8> { @pattern.replace("#", number.zero_pad(5)).into_bytes() }
 
-fn store_of(parts: [Run]) -> List<Object> {
+fn objects_of(parts: [Run]) -> List<Object> {
   parts.flat_map(run => {
     List.filled_by(run_size, number => Object { key: run.key(number), deleted: run.deleted })
   })
@@ -78,33 +78,33 @@ fn each_query(hide_deleted: Bool, count_descendants: Bool) -> Query {
   Query { page_size: 3, hide_deleted, count_descendants, join_chains: each(false, true) }
 }
 
-test "an index leaps, whatever the query" {
-  index = Index.new(store_of(runs))
+test "an Index leaps, whatever the query" {
+  index = Index.new(objects_of(runs))
   options = each_query(hide_deleted: each(false, true), count_descendants: each(false, true))
   expect_leaps_everywhere(options, query => { _ = index.list(query) })
 }
 
 test "a Store leaps, whatever the query" {
-  store = Store.new(store_of(runs))
+  store = Store.new(objects_of(runs))
   options = each_query(hide_deleted: each(false, true), count_descendants: each(false, true))
   expect_leaps_everywhere(options, query => { _ = store.list(query) })
 }
 
 test "a list that hides nothing leaps, whatever else the query asks" {
-  store = store_of(runs)
+  objects = objects_of(runs)
   options = each_query(hide_deleted: false, count_descendants: each(false, true))
-  expect_leaps_everywhere(options, query => { _ = folders.list(store, query) })
+  expect_leaps_everywhere(options, query => { _ = folders.list(objects, query) })
 }
 
 test "a list that hides a few deleted items still leaps over the live ones" {
-  var store = store_of(runs)
-  for position, edit object in store { object.deleted = position % 100 is 0 | 99 }
+  var objects = objects_of(runs)
+  for position, edit object in objects { object.deleted = position % 100 is 0 | 99 }
   options = each_query(hide_deleted: true, count_descendants: false)
-  expect_leaps_everywhere(options, query => { _ = folders.list(store, query) })
+  expect_leaps_everywhere(options, query => { _ = folders.list(objects, query) })
 }
 
 test "a list doesn't read the deleted items that are out of its way" {
-  store = store_of([
+  objects = objects_of([
     Run { pattern: "a/a#" },
     Run { pattern: "a/b/#", deleted: true },
     Run { pattern: "a/c#" },
@@ -120,11 +120,11 @@ test "a list doesn't read the deleted items that are out of its way" {
     Query { page_size: 3, prefix: "c", marker: each(Marker.first, Marker.last) },
   )
 
-  expect is_quick(() => { _ = folders.list(store, query) })
+  expect is_quick(() => { _ = folders.list(objects, query) })
 }
 
 test "a huge page size with a small byte limit costs what a few rows do" {
-  objects = store_of(runs)
+  objects = objects_of(runs)
   index = Index.new(objects)
   store = Store.new(objects)
 
@@ -141,13 +141,13 @@ test "a huge page size with a small byte limit costs what a few rows do" {
 // Lists a folder between the entries "a" and "z", with room for only the nearer of those.
 fn expect_quick_stop_at(folder: [Object], query: Query) {
   entries = samples.objects(["a", "z"])
-  store = entries[..1] + folder + entries[1..]
-  expect folders.list(store, query).rows.size == 1
-  expect is_quick(() => { _ = folders.list(store, query) })
+  objects = entries[..1] + folder + entries[1..]
+  expect folders.list(objects, query).rows.size == 1
+  expect is_quick(() => { _ = folders.list(objects, query) })
 }
 
 test "a list doesn't count the folder that doesn't fit" {
-  folder = store_of([Run { pattern: "m/chain/#" }])
+  folder = objects_of([Run { pattern: "m/chain/#" }])
   query = Query { page_size: 9, count_descendants: true, marker: each(Marker.first, Marker.last) }
   expect_quick_stop_at(folder, Query { ..query, byte_limit: 2 })
   expect_quick_stop_at(folder, Query { ..query, byte_limit: 8, join_chains: true })
@@ -156,7 +156,7 @@ test "a list doesn't count the folder that doesn't fit" {
 test "a list doesn't read the deleted items at the far end of a folder that can't fit" {
   query = Query { page_size: 9, byte_limit: 2, join_chains: each(false, true) }
   (marker, live) = each((Marker.first, 0), (Marker.last, run_size - 1))
-  var folder = store_of([Run { pattern: "m/#", deleted: true }])
+  var folder = objects_of([Run { pattern: "m/#", deleted: true }])
   folder[live].deleted = false
   expect_quick_stop_at(folder, Query { ..query, marker })
 }
@@ -167,7 +167,7 @@ fn keys_in_runs() -> List<List<u8>> {
 }
 
 test "a lookup and a read by position leap, even over repeated keys" {
-  store = Store.new(store_of(runs))
+  store = Store.new(objects_of(runs))
   for key in keys_in_runs() {
     expect is_quick(() => { _ = store.get(key) })
   }

@@ -1,9 +1,9 @@
-// Compares the package with the plain version, on generated stores and on every small one.
+// Compares the package with the plain version, on generated lists and on every small one.
 
 import folders { Marker, Query }
 import ../store { Store }
 import ./helpers { agreed_page }
-import ./plain { Line }
+import ./plain { OwnedRow }
 import ./samples { Object }
 
 // With few symbols, keys often share parts. Any of them may be the separator, so it's tried at both
@@ -37,7 +37,7 @@ fn objects_of(drafts: [Draft]) -> List<Object> {
   drafts.map(draft => Object { key: bytes(draft.key), deleted: draft.deleted })
 }
 
-fn store_of(drafts: [Draft]) -> List<Object> {
+fn sorted_objects_of(drafts: [Draft]) -> List<Object> {
   objects_of(drafts).sorted_by(object => object.key[..])
 }
 
@@ -64,46 +64,46 @@ fn query_of(prefix: [u8], request: Request) -> Query {
   }
 }
 
-fn expect_plain_page(store: [Object], query: Query) {
-  expect plain.listing_of(agreed_page(store, query)) == plain.listing(store, query)
+fn expect_plain_page(objects: [Object], query: Query) {
+  expect plain.owned_page(agreed_page(objects, query)) == plain.list(objects, query)
 }
 
-fn expect_each_row_once(store: [Object], query: Query) {
-  var forward = List<Line>(), cursor = Query { ..query, marker: :first }
+fn expect_each_row_once(objects: [Object], query: Query) {
+  var forward = List<OwnedRow>(), cursor = Query { ..query, marker: :first }
   loop {
-    page = folders.list(store, cursor)
-    forward.append(plain.lines_of(page.rows))
+    page = folders.list(objects, cursor)
+    forward.append(plain.owned_rows(page.rows))
     cursor.marker = page.next else break
   }
 
-  var backward = List<Line>()
+  var backward = List<OwnedRow>()
   cursor.marker = :last
   loop {
-    page = folders.list(store, cursor)
-    backward = plain.lines_of(page.rows) + backward
+    page = folders.list(objects, cursor)
+    backward = plain.owned_rows(page.rows) + backward
     cursor.marker = page.previous else break
   }
 
-  expected = plain.all_lines(store, query)
+  expected = plain.all_rows(objects, query)
   expect forward == expected and backward == expected
 }
 
 test "any page is the plain version's" (drafts: List<Draft>, request: Request, place: Place) {
-  store = store_of(drafts)
+  objects = sorted_objects_of(drafts)
   marker = marker_of(place)
 
   // A long prefix seldom matches anything, so its shorter starts are tried too.
   prefix = bytes(request.prefix)
   for size in 0..=prefix.size {
-    expect_plain_page(store, Query { ..query_of(prefix[..size], request), marker })
+    expect_plain_page(objects, Query { ..query_of(prefix[..size], request), marker })
   }
 }
 
 test "paging either way yields each row once" (drafts: List<Draft>, request: Request) {
-  store = store_of(drafts)
+  objects = sorted_objects_of(drafts)
   prefix = bytes(request.prefix)
   for size in 0..=prefix.size {
-    expect_each_row_once(store, query_of(prefix[..size], request))
+    expect_each_row_once(objects, query_of(prefix[..size], request))
   }
 }
 
@@ -124,43 +124,43 @@ const awkward_keys: List<Text> = ["a", "a.", "a/", "a/b", "a/b/c", "a/b/d/e", "a
 
 // Each digit of the number in base 3 says whether one of the awkward keys is absent, live or
 // deleted.
-fn small_store(number: Int) -> List<Object> {
-  var store = List<Object>(), digits = number
+fn small_list(number: Int) -> List<Object> {
+  var objects = List<Object>(), digits = number
   for key in awkward_keys {
     if digits % 3 != 0 {
-      store.push(Object { key: key.bytes, deleted: digits % 3 == 2 })
+      objects.push(Object { key: key.bytes, deleted: digits % 3 == 2 })
     }
 
     digits /= 3
   }
 
-  store
+  objects
 }
 
-test "every small store is listed as the plain version lists it" {
+test "every small list is listed as the plain version lists it" {
   join_chains = each(false, true)
   for number in 0..3.pow(awkward_keys.size) {
-    store = small_store(number)
+    objects = small_list(number)
     for prefix in ["", "a/"] {
       query = Query { prefix, page_size: 2, count_descendants: true, join_chains }
-      expect_each_row_once(store, query)
+      expect_each_row_once(objects, query)
       for key in awkward_keys {
-        expect_plain_page(store, Query { ..query, marker: :after(key.bytes) })
-        expect_plain_page(store, Query { ..query, marker: :before(key.bytes) })
+        expect_plain_page(objects, Query { ..query, marker: :after(key.bytes) })
+        expect_plain_page(objects, Query { ..query, marker: :before(key.bytes) })
       }
     }
   }
 }
 
-test "every small store is cut at a byte limit as the plain version cuts it" {
+test "every small list is cut at a byte limit as the plain version cuts it" {
   join_chains = each(false, true)
   (prefix, byte_limit) = each(("", 1), ("", 3), ("", 5), ("", 8), ("a/", 5), ("a/", 9), ("a/", 11))
   query = Query { prefix, page_size: 9, count_descendants: true, join_chains, byte_limit }
   for number in 0..3.pow(awkward_keys.size) {
-    store = small_store(number)
-    expect_each_row_once(store, query)
+    objects = small_list(number)
+    expect_each_row_once(objects, query)
     for marker in [Marker.first, :last, :after("a".bytes), :before("a0/".bytes)] {
-      expect_plain_page(store, Query { ..query, marker })
+      expect_plain_page(objects, Query { ..query, marker })
     }
   }
 }
@@ -194,7 +194,7 @@ test "after any changes, a Store reads as the plain version does" (
   request: Request,
   place: Place,
 ) {
-  var model = store_of(drafts), store = Store<Object>.new(model)
+  var model = sorted_objects_of(drafts), store = Store<Object>.new(model)
   prefix = bytes(request.prefix)
   for change in changes {
     apply(change, edit store, edit model)
@@ -205,7 +205,7 @@ test "after any changes, a Store reads as the plain version does" (
     for size in 0..=prefix.size {
       expect store.get(prefix[..size]) == plain.look_up(model, prefix[..size])
       query = Query { ..query_of(prefix[..size], request), marker: marker_of(place) }
-      expect plain.listing_of(store.list(query)) == plain.listing(model, query)
+      expect plain.owned_page(store.list(query)) == plain.list(model, query)
     }
   }
 }
@@ -215,10 +215,10 @@ test "after any changes, a Store reads as the plain version does" (
 fn expect_steady_paging(objects: [Object], batches: [List<Change>], query: Query) {
   var model = copy objects, store = Store<Object>.new(objects), cursor = query
   var seen = Set<List<u8>>(), number = 0
-  var always_visible = plain.unjoined_lines(model, query).map(line => line.name)
+  var always_visible = plain.unjoined_rows(model, query).map(row => row.name)
   loop {
-    page = plain.listing_of(store.list(cursor))
-    for line in page.lines { expect seen.add(plain.row_name(line.name, query)) }
+    page = plain.owned_page(store.list(cursor))
+    for row in page.rows { expect seen.add(plain.row_name(row.name, query)) }
     cursor.marker = (if query.marker is :first { page.next } else { page.previous }) else break
 
     if batches.get(number) is some(batch) {
@@ -226,8 +226,8 @@ fn expect_steady_paging(objects: [Object], batches: [List<Change>], query: Query
     }
 
     number += 1
-    visible = plain.unjoined_lines(model, query)
-    always_visible.retain(name => visible.any(line => line.name == name))
+    visible = plain.unjoined_rows(model, query)
+    always_visible.retain(name => visible.any(row => row.name == name))
   }
 
   expect always_visible.all(name => seen.has(name))
@@ -241,14 +241,14 @@ test "paging through a changing Store repeats no row, and misses none that stays
   marker = each(Marker.first, Marker.last)
   prefix = bytes(request.prefix)
   for size in 0..=prefix.size {
-    expect_steady_paging(store_of(drafts), batches, Query {
+    expect_steady_paging(sorted_objects_of(drafts), batches, Query {
       ..query_of(prefix[..size], request),
       marker,
     })
   }
 }
 
-test "no one change to a small store upsets the paging" {
+test "no one change to a small Store upsets the paging" {
   marker = each(Marker.first, Marker.last)
   query = Query { page_size: 1, marker, join_chains: true }
 

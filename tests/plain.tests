@@ -1,16 +1,15 @@
-// A slow, plain version of the listing and of a store, written from the spec's words. It reads
+// A slow, plain version of the listing and of a Store, written from the spec's words. It reads
 // every item, takes keys apart at their separators, and uses only the package's types.
 
 import folders { Kind, Marker, Page, Query, Row }
 import ./samples { Object }
 
-// A row that owns its name, so that it can be built up and kept.
-pub data Line { kind: Kind, name: List<u8>, position: Size, descendants: Size? }
+// These are a Row and a Page that own their names, so that they can be built up and kept.
+pub data OwnedRow { kind: Kind, name: List<u8>, position: Size, descendants: Size? }
+pub data OwnedPage { rows: List<OwnedRow>, previous: Marker?, next: Marker? }
 
-pub data Listing { lines: List<Line>, previous: Marker?, next: Marker? }
-
-pub fn lines_of(rows: [Row]) -> List<Line> {
-  rows.map(row => Line {
+pub fn owned_rows(rows: [Row]) -> List<OwnedRow> {
+  rows.map(row => OwnedRow {
     kind: row.kind,
     name: row.name,
     position: row.position,
@@ -18,8 +17,8 @@ pub fn lines_of(rows: [Row]) -> List<Line> {
   })
 }
 
-pub fn listing_of(page: Page) -> Listing {
-  Listing { lines: lines_of(page.rows), previous: page.previous, next: page.next }
+pub fn owned_page(page: Page) -> OwnedPage {
+  OwnedPage { rows: owned_rows(page.rows), previous: page.previous, next: page.next }
 }
 
 fn kind_and_name(key: [u8], prefix: [u8], separator: u8) -> (Kind, List<u8>) {
@@ -33,43 +32,43 @@ fn is_visible_under(object: Object, prefix: [u8], query: Query) -> Bool {
 }
 
 // All the rows under the query's prefix, with no paging.
-pub fn all_lines(objects: [Object], query: Query) -> List<Line> {
-  var lines = unjoined_lines(objects, query)
-  for edit line in lines {
-    while query.join_chains and line.kind is :folder {
-      inside = unjoined_lines(objects, Query { ..query, prefix: line.name })
+pub fn all_rows(objects: [Object], query: Query) -> List<OwnedRow> {
+  var rows = unjoined_rows(objects, query)
+  for edit row in rows {
+    while query.join_chains and row.kind is :folder {
+      inside = unjoined_rows(objects, Query { ..query, prefix: row.name })
       if inside.size != 1 or inside[0].kind is :entry { break }
-      line = inside[0]
+      row = inside[0]
     }
   }
 
-  lines
+  rows
 }
 
-pub fn unjoined_lines(objects: [Object], query: Query) -> List<Line> {
-  var lines = List<Line>()
+pub fn unjoined_rows(objects: [Object], query: Query) -> List<OwnedRow> {
+  var rows = List<OwnedRow>()
   for position, object in objects {
     if not is_visible_under(object, query.prefix, query) { continue }
     (kind, name) = kind_and_name(object.key, query.prefix, query.separator)
-    if lines.any(line => line.kind == kind and line.name == name) { continue }
-    var line = Line { kind, name, position, descendants: none }
+    if rows.any(row => row.kind == kind and row.name == name) { continue }
+    var row = OwnedRow { kind, name, position, descendants: none }
     if kind is :folder and query.count_descendants {
-      line.descendants = objects.count(other => is_visible_under(other, name, query))
+      row.descendants = objects.count(other => is_visible_under(other, name, query))
     }
 
-    lines.push(line)
+    rows.push(row)
   }
 
-  lines.sorted_by(line => line.name[..])
+  rows.sorted_by(row => row.name[..])
 }
 
-pub fn listing(objects: [Object], query: Query) -> Listing {
-  all = all_lines(objects, query)
+pub fn list(objects: [Object], query: Query) -> OwnedPage {
+  all = all_rows(objects, query)
   cut = match query.marker {
     :first => 0
     :last => all.size
-    :after(marker) => all.count(line => row_name(line.name, query) <= row_name(marker, query))
-    :before(marker) => all.count(line => row_name(line.name, query) < row_name(marker, query))
+    :after(marker) => all.count(row => row_name(row.name, query) <= row_name(marker, query))
+    :before(marker) => all.count(row => row_name(row.name, query) < row_name(marker, query))
   }
 
   var (start, end) = match query.marker {
@@ -78,7 +77,7 @@ pub fn listing(objects: [Object], query: Query) -> Listing {
   }
 
   // A page that's over the byte limit loses rows from the end away from its marker, but keeps one.
-  while end - start > 1 and all[start..end].sum(line => line.name.size) > query.byte_limit {
+  while end - start > 1 and all[start..end].sum(row => row.name.size) > query.byte_limit {
     if query.marker is :first | :after(_) { end -= 1 } else { start += 1 }
   }
 
@@ -91,7 +90,7 @@ pub fn listing(objects: [Object], query: Query) -> Listing {
     next = if start < end { :after(all[end - 1].name) } else { :first }
   }
 
-  Listing { lines: all[start..end], previous, next }
+  OwnedPage { rows: all[start..end], previous, next }
 }
 
 pub fn row_name(key: [u8], query: Query) -> List<u8> {

@@ -5,16 +5,16 @@ import ../store { Store }
 import ./helpers { describe, names }
 import ./samples { Object, object, objects }
 
-test "a store starts empty" {
+test "a Store starts empty" {
   store = Store<Text>.empty()
   expect store.size() == 0 and store.item_at(0) is none and store.into_items().is_empty()
 }
 
-test "a store refuses a list that's out of order" {
+test "a Store refuses a list that's out of order" {
   expect Store.new(objects(["a", "a/b", "a.txt"])) fails OutOfOrder { position: 2 }
 }
 
-test "a store's items can be read by position, copied and taken back" {
+test "a Store's items can be read by position, copied and taken back" {
   items = objects(["a", "-b", "b", "c/d"])
   store = Store.new(items)
   expect store.size() == 4
