@@ -11,7 +11,7 @@ pub module
 must not panic
 
 import ./src/level { Level }
-import ./src/members { read_key }
+import ./src/opaque_item { read_key }
 import ./src/rules
 import ./src/view { Tally, View }
 

@@ -1,4 +1,7 @@
 // Keeps items that can be both changed and listed.
+//
+// The public methods' claims are for users, so they say `item.key()`. The private ones' say
+// `key_of`. src/opaque_item.stet explains why.
 
 pub module
 
@@ -9,8 +12,8 @@ import ./src/edits
 import ./src/lemmas/lists
 import ./src/lemmas/runs
 import ./src/level { Level }
-import ./src/members { key_of, read_key }
 import ./src/names
+import ./src/opaque_item { key_of, read_key }
 import ./src/rules
 import ./src/tree { Tree }
 import ./src/view { View }

@@ -2,7 +2,7 @@
 // code that it judges.
 
 import ../folders { Item, Marker, Page, Query, Row, no_byte_limit }
-import ./members { is_deleted, key_of }
+import ./opaque_item { is_deleted, key_of }
 
 pub spec fn is_in_order<T: Item>(items: [T]) -> Bool {
   every j in 0..items.size {

@@ -6,7 +6,7 @@
 
 import ../folders { Item }
 import ./lemmas/lists
-import ./members { is_deleted }
+import ./opaque_item { is_deleted }
 
 // A balanced tree of this height would have more items than a list can.
 pub const max_height = 70

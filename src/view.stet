@@ -1,7 +1,7 @@
 // Searches the items, however they're kept, and finds and counts those that a listing may show.
 
 import ../folders { Item }
-import ./members { is_deleted, key_of, read_key }
+import ./opaque_item { is_deleted, key_of, read_key }
 import ./search
 import ./tree { Tree }
 

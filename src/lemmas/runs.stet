@@ -1,8 +1,8 @@
 // What the order of the keys means for the runs of a sorted list.
 
 import ../../folders { Item, Kind }
-import ../members { is_deleted, key_of }
 import ../names
+import ../opaque_item { is_deleted, key_of }
 import ../rules { Listing, is_rolled_up }
 
 // The items in start..end are exactly those whose keys start with the prefix.

@@ -1,8 +1,12 @@
-// Gives an item's key, and whether it's deleted, in a way that proofs needn't look into.
+// Keeps the code of an importer's item out of the package's proofs.
 //
 // An importer who has claims proves the package's again, for their own item. A proof that sees
-// `item.key()` sees their code, and may get lost in a slice, or stop at a panic. So the package's
-// proofs use `key_of` and `is_deleted`, and its code calls `read_key`.
+// `item.key()` sees their code, and may get lost in a slice, or stop at a panic. So:
+// - A new claim should use `key_of` and `is_deleted`, unless it's written for users.
+// - One that is, on a public function or in proved.stet, uses `item.key()` and `item.is_deleted()`,
+//   since users can't name these. So do the steps that prove it. That's why README.md has a limit
+//   on claims that rely on a Store's changes or lookups.
+// - Code that runs gets a key by `read_key`, and calls `item.is_deleted()` directly.
 
 import ../folders { Item }
 
