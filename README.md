@@ -3,7 +3,7 @@ Lists a flat sorted list of keys as if it were folders, one level and one page a
 
 Add it to your program with `stet add DIR local/folders`, where DIR is this folder.
 
-```stet
+```stet example=paging
 import local/folders { Query }
 
 fn main() {
@@ -24,7 +24,7 @@ That prints `entry a`, `folder a/`, `folder b/` and `entry z`.
 
 Items can be Texts, Strs, or your own type with a line for the trait `Item`, which gives its key as bytes. An item counts as live unless that line also defines `is_deleted`:
 
-```stet
+```stet example=deleted
 import local/folders { Item, Query }
 
 data File { path: Text, is_deleted: Bool }
@@ -77,7 +77,7 @@ Otherwise, `index = folders.Index.new(items)` checks the order and tallies the d
 ## A store that changes
 A `Store` keeps its items in order while you put and remove them. Its pages always leap, as an Index's do, even straight after a change.
 
-```stet
+```stet example=store
 import local/folders { Query }
 import local/folders/store { Store }
 
@@ -130,7 +130,7 @@ A Store is a balanced tree, at about 60 bytes an item more than a list, and free
 ## A Store in a server
 Keep it in a type of your own, and share that through a port. Each method then works on the one Store, in place, while it holds the port's lock.
 
-```stet
+```stet example=server
 import local/folders { Query }
 import local/folders/store { Store }
 

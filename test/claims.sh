@@ -2,18 +2,11 @@
 # Releases and runs programs that have claims of their own. For the importer's item, such a release
 # proves the claims of the package's types again, and any others that it relies on. So those proofs
 # mustn't turn on how the item is written.
+. test/helpers/snippets.sh
 . test/helpers/importer.sh
 
-# Each of these makes a file from its key.
-sliced='data File { record: List<u8> }
-
-File is Item {
-  fn key(self) -> [u8] { @record.first_items(16) }
-}
-
-fn file(key: Str) -> File { File { record: key.bytes } }'
-
-panicking='data File { record: List<u8>, size: Size, versions: List<Bool> }
+# Like $sliced_item, but both of its functions can panic.
+panicking_item='data File { record: List<u8>, size: Size, versions: List<Bool> }
 
 File is Item {
   fn key(self) -> [u8] { @record[..@size] }
@@ -33,11 +26,7 @@ import local/folders/store { Store }
 
 $2
 
-fn double(number: u8) -> Int {
-  claim result >= number
-
-  Int(number) * 2
-}
+$unrelated_claim
 
 fn main() {
   index = Index.new([file("a"), file("b/c"), file("c")].list())
@@ -82,10 +71,10 @@ fn main() {
 END
 }
 
-unrelated unrelated_sliced "$sliced"
-unrelated unrelated_panicking "$panicking"
-reliant reliant_sliced "$sliced"
-reliant reliant_panicking "$panicking"
+unrelated unrelated_sliced "$sliced_item"
+unrelated unrelated_panicking "$panicking_item"
+reliant reliant_sliced "$sliced_item"
+reliant reliant_panicking "$panicking_item"
 
 # README.md's ways round its limits: a Store's position, a kept answer, and a key that can't panic.
 program ways_round 'false true' <<'END'

@@ -1,9 +1,10 @@
 #!/bin/sh
 # Releases a program with a claim, whose item's `is_deleted` calls the package again. It's apart
 # from test/claims.sh so that each takes well under a minute.
+. test/helpers/snippets.sh
 . test/helpers/importer.sh
 
-program folder_of_folders '4 1' <<'END'
+program folder_of_folders '4 1' <<END
 import local/folders { Item, Query }
 import local/folders/store { Store }
 
@@ -19,11 +20,7 @@ Folder is Item {
   }
 }
 
-fn double(number: u8) -> Int {
-  claim result >= number
-
-  Int(number) * 2
-}
+$unrelated_claim
 
 fn main() {
   var store = Store<Folder>.empty()

@@ -4,26 +4,33 @@
 # An importer's release proves `must not panic` again, for its own items and with fewer claims.
 . test/helpers/importer.sh
 
-# Prints one of README.md's examples.
+# Prints the example that README.md opens with "```stet example=NAME".
+# Usage: example NAME
 example() {
-  awk -v wanted="$1" '/^```/ { inside = $0 == "```stet" && ++seen == wanted; next } inside' \
+  awk -v opening='```stet example='"$1" '/^```/ { inside = $0 == opening; next } inside' \
     "$package/README.md"
 }
 
-mkdir src/store
-example 1 > src/main.stet
-example 3 > src/store/main.stet
+example paging | program paging 'entry a' 'folder a/' 'folder b/' 'entry z'
+
+# A program that has no Store, like that one, can ban opt-outs.
+cat >> package.stet <<'END'
+
+limits src/paging/main.stet
+  nobody may use other opt-outs
+END
 
 # A field named `is_deleted` hides an item only if the function is there too.
-example 2 | program deleted 'entry b'
-example 2 | grep -v 'fn is_deleted' | program only_a_field 'entry a' 'entry b'
+example deleted | program deleted 'entry b'
+example deleted | grep -v 'fn is_deleted' | program only_a_field 'entry a' 'entry b'
 
-example 4 | program server '3 keys: a/ b'
+example store | program store 'a/ 2' 'b 1' 'removed a/1' 'removed a/2' 'd/ 2'
+example server | program server '3 keys: a/ b'
 
 # The same server starts with a million keys, and each put is a unit of work, as a request is.
 {
   printf 'import cores\nimport tasks\n'
-  example 4 | sed '/^fn main/,$d'
+  example server | sed '/^fn main/,$d'
   cat <<'END'
 fn main() {
   new_keys = List.filled_by(10_000, number => "{(number * 97).zero_pad(7)}.new")
@@ -39,8 +46,9 @@ END
 } | program busy_server '1010000 in time'
 
 # This one calls every public function, with a type of its own, and allows no panic anywhere.
-mkdir src/strict
-cat > src/strict/main.stet <<'END'
+program strict \
+  'a/b/ 1' 'a/b/ 1' 'the key of item 1 sorts before the one that it follows' \
+  'a/b/ 1' 'c/ 1' 'c/d c/d 1' 'true 0' <<'END'
 must not panic
 
 import local/folders { ByteLimit, Index, Item, Page, Query }
@@ -78,31 +86,4 @@ fn main() {
 }
 END
 
-# A program that has no Store can ban opt-outs, as it could before there was one.
-sed -i.old '/^limits src\/main.stet$/a\
-  nobody may use other opt-outs' package.stet
-rm package.stet.old
-grep -q 'nobody may use' package.stet
-
 release_and_run
-out/main > printed
-out/store >> printed
-out/strict >> printed
-diff - printed <<'END'
-entry a
-folder a/
-folder b/
-entry z
-a/ 2
-b 1
-removed a/1
-removed a/2
-d/ 2
-a/b/ 1
-a/b/ 1
-the key of item 1 sorts before the one that it follows
-a/b/ 1
-c/ 1
-c/d c/d 1
-true 0
-END

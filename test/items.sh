@@ -1,6 +1,7 @@
 #!/bin/sh
 # Releases and runs programs that have their own types of item, and no claims. Each is a program by
 # itself, since what a release has to prove depends on all that the program calls.
+. test/helpers/snippets.sh
 . test/helpers/importer.sh
 
 # Like `program`, for one that prints pages by `describe(store.list(top_level))`.
@@ -24,17 +25,13 @@ fn describe(page: Page) -> Text {
 }
 END
 
-browser first_bytes 'docs/report-0001:old' 'entry a, folder docs/ 1' <<'END'
-data File { record: List<u8> }
-
-File is Item {
-  fn key(self) -> [u8] { @record.first_items(16) }
-}
+browser first_bytes 'docs/report-0001:old' 'entry a, folder docs/ 1' <<END
+$sliced_item
 
 fn main() {
   var store = Store<File>.empty()
   for text in ["docs/report-0001:old", "docs/report-0001:new", "a"] {
-    for replaced in store.put(File { record: text.bytes }) {
+    for replaced in store.put(file(text)) {
       Console.print(replaced.record.utf8_lossy())
     }
   }

@@ -24,7 +24,8 @@ program() {
 release_and_run() {
   stet release
   for expected in *.expected; do
-    "out/${expected%.expected}" > printed
-    diff -u "$expected" printed
+    name=${expected%.expected}
+    "out/$name" > "$name.printed"
+    diff -u "$expected" "$name.printed"
   done
 }
