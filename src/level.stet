@@ -3,10 +3,11 @@
 // In a sorted list, the keys that start with the same bytes are next to each other. So the level is
 // one run of the items, and each of its rows is a run inside that.
 
-import ../folders { ByteLimit, Item, Kind, Marker, Page, Query, Row, no_byte_limit }
+import ../folders { Item, Kind, Marker, Page, Query, Row }
 import ./lemmas/runs
 import ./lemmas/walks
 import ./names
+import ./row_buffer { RowBuffer }
 import ./rules
 import ./view { View }
 
@@ -84,113 +85,171 @@ fn Level.locate(self, marker: [u8], query: Query) -> (Size, Size) {
   (start, @row_end(start, kind, name))
 }
 
-// Returns how long a page's next name may be, once it has taken this one. A page starts with room
-// for any name, or paging would never get past one that's longer than the limit.
-fn room_after(name: [u8], room: Int, limit: ByteLimit) -> Int {
-  require name.size <= room
-
-  if limit == no_byte_limit { room } else { min(room, limit) - name.size }
-}
-
-// Both walks begin each row at a visible item, so a folder that has none never becomes a row.
-//
-// They do as little as they can for a row that doesn't fit, since a plain list may have to read its
-// items. Joining only lengthens a name, so they try it unjoined first, and they count last.
+// Both walks begin each row at a visible item, so a folder that has none never becomes a row. They
+// move up to that item before they try its row, so that if the page stops there, the search for a
+// `next` or a `previous` doesn't read the same hidden items again.
 fn Level.walk_forward(self, start: Size, query: Query) -> Stretch {
   from self
   require @start <= start <= @end
   spec listing = rules.listing(@view.items(), query)
-  spec is_sound = @answers(query) and walks.is_gap(listing, start)
+  spec starts_at_gap = @answers(query) and walks.is_gap(listing, start)
   claim result.start == start
     and start <= result.end <= @end
     and result.rows.size <= query.page_size
-  claim if is_sound { walks.is_stretch(listing, result.rows, start, result.end) }
+  claim if starts_at_gap { walks.is_stretch(listing, result.rows, start, result.end) }
   claim rules.is_within(result.rows, query.byte_limit)
-  claim if is_sound and result.rows.size < query.page_size {
+  claim if starts_at_gap and result.rows.size < query.page_size {
     walks.shows_nothing(listing, result.end, @view.items().size)
       or walks.is_cut(listing, result.rows, result.end, query.byte_limit)
   }
 
-  var rows = List<Row>(), end = start, room: Int = no_byte_limit
-  while rows.size < query.page_size {
-    invariant start <= end <= @end and rows.size <= query.page_size
-    invariant walks.leave_room(rows, room, query.byte_limit)
-    invariant if is_sound { walks.is_stretch(listing, rows, start, end) }
+  var buffer = RowBuffer.new(query.byte_limit), end = start
+  while buffer.rows.size < query.page_size {
+    invariant start <= end <= @end and buffer.rows.size <= query.page_size
+    invariant buffer.keeps_to(query.byte_limit)
+    invariant if starts_at_gap { walks.is_stretch(listing, buffer.rows, start, end) }
 
     first = @view.first_visible(end, @end) else break
-    end = first  // If the page stops here, the hidden items before this aren't read again.
-    (kind, name) = names.row_of(@view.key_at(first), query)
-    if name.size > room { break }
-
-    row_end = @row_end(first + 1, kind, name)
-    proof if is_sound { walks.names_in_order(listing) }
-    prove if is_sound {
-      runs.is_span_of_row(listing, first, row_end) and walks.is_gap(listing, row_end)
-    }
-
-    listed = @listed_name(kind, name, first, row_end, query)
-    if listed.size > room { break }
-
-    rows.push(@row(kind, listed, first, row_end, query))
-    room = room_after(listed, room, query.byte_limit)
-    end = row_end
+    end = first
+    (row, span) = @row_that_fits(first, :forward, buffer, query) else break
+    buffer.push(row)
+    end = span.end
   }
 
-  Stretch { start, end, rows }
+  Stretch { start, end, rows: buffer.into_rows() }
 }
 
 fn Level.walk_backward(self, end: Size, query: Query) -> Stretch {
   from self
   require @start <= end <= @end
   spec listing = rules.listing(@view.items(), query)
-  spec is_sound = @answers(query) and walks.is_gap(listing, end)
+  spec starts_at_gap = @answers(query) and walks.is_gap(listing, end)
   claim result.end == end and @start <= result.start <= end and result.rows.size <= query.page_size
-  claim if is_sound { walks.is_stretch(listing, result.rows, result.start, end) }
+  claim if starts_at_gap { walks.is_stretch(listing, result.rows, result.start, end) }
   claim rules.is_within(result.rows, query.byte_limit)
-  claim if is_sound and result.rows.size < query.page_size {
+  claim if starts_at_gap and result.rows.size < query.page_size {
     walks.shows_nothing(listing, 0, result.start)
       or walks.is_cut(listing, result.rows, result.start - 1, query.byte_limit)
   }
 
-  var rows = List<Row>(), start = end, room: Int = no_byte_limit
-  while rows.size < query.page_size {
-    invariant @start <= start <= end and rows.size <= query.page_size
-    invariant walks.leave_room(rows, room, query.byte_limit)
-    invariant if is_sound {
+  var buffer = RowBuffer.new(query.byte_limit), start = end
+  while buffer.rows.size < query.page_size {
+    invariant @start <= start <= end and buffer.rows.size <= query.page_size
+    invariant buffer.keeps_to(query.byte_limit)
+    invariant if starts_at_gap {
       walks.is_gap(listing, start)
-        and walks.covers(listing, rows, start, end)
-        and walks.descend(rows)
+        and walks.covers(listing, buffer.rows, start, end)
+        and walks.descend(buffer.rows)
     }
 
     last = @view.last_visible(@start, start) else break
     start = last + 1
-    (kind, name) = names.row_of(@view.key_at(last), query)
-    if name.size > room { break }
-
-    row_start = @row_start(last, kind, name)
-    first = @view.first_visible(row_start, last) else last
-    proof if is_sound { walks.names_in_order(listing) }
-
-    // These are the row's edges. Without them the next step is slow, and importers may repeat it.
-    prove if is_sound { listing.name_at(last) == name }
-    prove if is_sound { listing.name_at(row_start) == name }
-    prove if is_sound { listing.name_at(first) == name }
-    prove if is_sound and @start < row_start { listing.name_at(row_start - 1) < name }
-
-    prove if is_sound {
-      runs.is_span_of_row(listing, first, last + 1) and walks.is_gap(listing, row_start)
-    }
-
-    listed = @listed_name(kind, name, first, last + 1, query)
-    if listed.size > room { break }
-
-    rows.push(@row(kind, listed, first, last + 1, query))
-    room = room_after(listed, room, query.byte_limit)
-    start = row_start
+    (row, span) = @row_that_fits(last, :backward, buffer, query) else break
+    buffer.push(row)
+    start = span.start
   }
 
+  var rows = buffer.into_rows()
   rows.reverse()
   Stretch { start, end, rows }
+}
+
+type Direction = forward | backward
+
+// The items in start..end that a walk passes for one row. The one at `first` is the first visible.
+type Span { start: Size, first: Size, end: Size }
+
+// Whether the item at `at` is the first visible one of its row that a walk this way would meet.
+spec fn Level.meets_row(self, at: Int, direction: Direction, query: Query) -> Bool {
+  listing = rules.listing(@view.items(), query)
+  @answers(query)
+    and listing.shows(at)
+    and walks.is_gap(listing, if direction is :forward { at } else { at + 1 })
+}
+
+// Returns the row that a walk has met at `at`, or none if its name doesn't fit.
+//
+// It does as little as it can for a row that doesn't fit, since a plain list may have to read its
+// items. Joining only lengthens a name, so it tries the name unjoined first, and it counts last.
+inline fn Level.row_that_fits(
+  self,
+  at: Size,
+  direction: Direction,
+  buffer: RowBuffer,
+  query: Query,
+) -> (Row, Span)? {
+  from self
+  require @start <= at < @end
+  spec listing = rules.listing(@view.items(), query)
+  claim if result is some((row, span)) {
+    buffer.fits(row.name) and @start <= span.start <= at < span.end <= @end
+  }
+
+  claim if @meets_row(at, direction, query) and buffer.keeps_to(query.byte_limit) {
+    match result {
+      some((row, span)) => walks.is_step(listing, row, span.start, span.end)
+        and if direction is :forward { span.start == at } else { span.end == at + 1 }
+      none => walks.is_cut(listing, buffer.rows, at, query.byte_limit)
+    }
+  }
+
+  (kind, name) = names.row_of(@view.key_at(at), query)
+  if not buffer.fits(name) { return none }
+
+  span = match direction {
+    :forward => @leap_forward(at, kind, name, query)
+    :backward => @leap_backward(at, kind, name, query)
+  }
+
+  listed = @listed_name(kind, name, span.first, span.end, query)
+  if not buffer.fits(listed) { return none }
+
+  (@row(kind, listed, span.first, span.end, query), span)
+}
+
+// Whether the keys that this kind and name cover are those of the row of the item at `at`.
+spec fn Level.is_row_of(self, at: Int, kind: Kind, name: [u8], query: Query) -> Bool {
+  listing = rules.listing(@view.items(), query)
+  name == listing.name_at(at) and every key: [u8] {
+    names.is_in_row(key, kind, name) == (listing.name_of(key) == name)
+  }
+}
+
+// Returns the span of a row, from its first visible item.
+inline fn Level.leap_forward(self, first: Size, kind: Kind, name: [u8], query: Query) -> Span {
+  require @start <= first < @end
+  spec listing = rules.listing(@view.items(), query)
+  spec is_met = @meets_row(first, :forward, query) and @is_row_of(first, kind, name, query)
+  claim result.start == first and result.first == first and first < result.end <= @end
+  claim if is_met {
+    runs.is_span_of_row(listing, first, result.end) and walks.is_gap(listing, result.end)
+  }
+
+  proof if is_met { walks.names_in_order(listing) }
+  Span { start: first, first, end: @row_end(first + 1, kind, name) }
+}
+
+// Returns the span of a row, from its last visible item.
+inline fn Level.leap_backward(self, last: Size, kind: Kind, name: [u8], query: Query) -> Span {
+  require @start <= last < @end
+  spec listing = rules.listing(@view.items(), query)
+  spec is_met = @meets_row(last, :backward, query) and @is_row_of(last, kind, name, query)
+  claim @start <= result.start <= result.first <= last and result.end == last + 1
+  claim if is_met {
+    runs.is_span_of_row(listing, result.first, result.end)
+      and walks.is_gap(listing, result.start)
+      and walks.shows_nothing(listing, result.start, result.first)
+  }
+
+  start = @row_start(last, kind, name)
+  first = @view.first_visible(start, last) else last
+  proof if is_met { walks.names_in_order(listing) }
+
+  // These are the row's edges. Without them the proof is slow, and importers may repeat it.
+  prove if is_met { listing.name_at(start) == name }
+  prove if is_met { listing.name_at(first) == name }
+  prove if is_met and @start < start { listing.name_at(start - 1) < name }
+  Span { start, first, end: last + 1 }
 }
 
 // Whether the visible items in first..end are those of one row, of this kind.
@@ -214,11 +273,11 @@ inline fn Level.listed_name(
   from self, name
   require first < end <= @end
   spec listing = rules.listing(@view.items(), query)
-  spec is_sound = @has_row(kind, first, end, query) and name == listing.name_at(first)
-  claim if is_sound { listing.is_listed_name(result, first) }
+  spec is_unjoined_row = @has_row(kind, first, end, query) and name == listing.name_at(first)
+  claim if is_unjoined_row { listing.is_listed_name(result, first) }
 
   if kind is :entry or not query.join_chains { return name }
-  proof if is_sound { runs.folder_span(listing, first, end) }
+  proof if is_unjoined_row { runs.folder_span(listing, first, end) }
   last = @view.last_visible(first + 1, end) else first
   names.deepest_folder(name, @view.key_at(first), @view.key_at(last), query.separator)
 }
@@ -228,12 +287,12 @@ fn Level.row(self, kind: Kind, name: [u8], first: Size, end: Size, query: Query)
   from name
   require first < end <= @end
   spec listing = rules.listing(@view.items(), query)
-  spec is_sound = @has_row(kind, first, end, query) and listing.is_listed_name(name, first)
+  spec is_listed_row = @has_row(kind, first, end, query) and listing.is_listed_name(name, first)
   claim result.position == first and result.name == name
-  claim if is_sound { listing.is_row(result) }
+  claim if is_listed_row { listing.is_row(result) }
 
   if kind is :entry { return Row { kind, name, position: first } }
-  proof if is_sound { runs.folder_count(listing, first, end) }
+  proof if is_listed_row { runs.folder_count(listing, first, end) }
   descendants = if query.count_descendants { @view.count_visible(first, end) } else { none }
 
   Row { kind, name, position: first, descendants }

@@ -1,6 +1,6 @@
 // Why a walk from one row to the next finds each row once.
 
-import ../../folders { Item, Marker, Query, Row, no_byte_limit }
+import ../../folders { Item, Marker, Query, Row }
 import ../rules { Listing, is_forward, is_in_order }
 import ./order
 
@@ -54,6 +54,17 @@ pub spec fn is_stretch<T: Item>(listing: Listing<T>, rows: [Row], start: Int, en
     and ascend(rows)
 }
 
+// What a walk finds in one step, which is a stretch of one row.
+pub spec fn is_step<T: Item>(listing: Listing<T>, row: Row, start: Int, end: Int) -> Bool {
+  is_gap(listing, start)
+    and is_gap(listing, end)
+    and listing.is_row(row)
+    and start <= row.position < end
+    and every at in start..end {
+      if listing.shows(at) { listing.name_at(at) == listing.name_at(row.position) }
+    }
+}
+
 // A marker's gap has the rows that it asks for on one side, and the rest on the other.
 pub spec fn is_gap_of<T: Item>(listing: Listing<T>, marker: Marker, gap: Int) -> Bool {
   is_gap(listing, gap) and every at in 0..listing.items.size {
@@ -72,16 +83,6 @@ pub proof fn compare_with_name<T: Item>(listing: Listing<T>, key: [u8]) {
   } by {
     order.name_starts_key(listing.key_at(at), listing.prefix, listing.separator)
   }
-}
-
-// The rows keep to the limit, and the next one's name may have up to `room` bytes.
-pub spec fn leave_room(rows: [Row], room: Int, byte_limit: Int) -> Bool {
-  rules.is_within(rows, byte_limit)
-    and if rows.is_empty() or byte_limit == no_byte_limit {
-      room == no_byte_limit
-    } else {
-      room == byte_limit - rules.name_bytes(rows)
-    }
 }
 
 // Whether a walk stopped because the row of the item at `next` didn't fit.
