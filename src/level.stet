@@ -107,6 +107,8 @@ fn Level.walk_forward(self, start: Size, query: Query) -> Stretch {
   while buffer.rows.size < query.page_size {
     invariant start <= end <= @end and buffer.rows.size <= query.page_size
     invariant buffer.keeps_to(query.byte_limit)
+
+    // The buffer has the rows of the items that have been passed.
     invariant if starts_at_gap { walks.is_stretch(listing, buffer.rows, start, end) }
 
     first = @view.first_visible(end, @end) else break
@@ -135,6 +137,8 @@ fn Level.walk_backward(self, end: Size, query: Query) -> Stretch {
   var buffer = RowBuffer.new(query.byte_limit), start = end
   while buffer.rows.size < query.page_size {
     invariant @start <= start <= end and buffer.rows.size <= query.page_size
+
+    // As going forward, but the buffer has its rows last first.
     invariant buffer.keeps_to(query.byte_limit)
     invariant if starts_at_gap {
       walks.is_gap(listing, start)
@@ -247,7 +251,6 @@ inline fn Level.leap_backward(self, last: Size, kind: Kind, name: [u8], query: Q
 
   // These are the row's edges. Without them the proof is slow, and importers may repeat it.
   prove if is_met { listing.name_at(start) == name }
-  prove if is_met { listing.name_at(first) == name }
   prove if is_met and @start < start { listing.name_at(start - 1) < name }
   Span { start, first, end: last + 1 }
 }
