@@ -82,7 +82,12 @@ fn Level.locate(self, marker: [u8], query: Query) -> (Size, Size) {
   proof walks.compare_with_name(listing, marker)
   (kind, name) = names.row_of(marker, query)
   start = @view.seek(@start, @end, name)
-  (start, @row_end(start, kind, name))
+  end = @row_end(start, kind, name)
+
+  // This is the row's far edge, which an importer's release needs if its item is a variant.
+  prove if @answers(query) and start < end { listing.name_at(end - 1) == name }
+  prove if @answers(query) and end < @end { name < listing.name_at(end) }
+  (start, end)
 }
 
 // Both walks begin each row at a visible item, so a folder that has none never becomes a row. They

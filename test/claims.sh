@@ -76,6 +76,36 @@ unrelated unrelated_panicking "$panicking_item"
 reliant reliant_sliced "$sliced_item"
 reliant reliant_panicking "$panicking_item"
 
+# Its item is a variant, and its claim relies on a page of a plain list.
+program reliant_variant 'true' <<'END'
+import local/folders { Item, Query }
+
+type File = live(Text) | gone(Text)
+
+File is Item {
+  fn key(self) -> [u8] {
+    match self {
+      :live(path) | :gone(path) => path.bytes
+    }
+  }
+
+  fn is_deleted(self) -> Bool { self is :gone(_) }
+}
+
+fn ends_with_a_match(files: [File], query: Query) -> Bool {
+  claim result
+
+  folders.check_order(files) catch _ { return true }
+  row = folders.list(files, query).rows.last() else return true
+  files[row.position].key().starts_with(query.prefix)
+}
+
+fn main() {
+  files = [File.live("a"), :live("b/c")].list()
+  Console.print("{ends_with_a_match(files, Query { page_size: 10 })}")
+}
+END
+
 # README.md's ways round its limits: a Store's position, a kept answer, and a key that can't panic.
 program ways_round 'false true' <<'END'
 import local/folders { Item, Query }
