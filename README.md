@@ -171,31 +171,44 @@ If it has any claim, or a `must` line that needs one, its release proves some of
 | `must not panic` | A Store of items with more than about 8 KB of arrays, which may not fit the stack | Use Lists for those, or release with the `--stack` that the message gives. |
 
 ## What's proved
-Here an item is *visible* if its key starts with the prefix, and it isn't hidden as deleted.
+Each line below ends with the names of its claims. A plain name is in proved.stet, whose sections are in the same order as these. A name with `rules.` is the part of src/rules.stet's definition of a right page that says so, and `list` is proved to return such a page. A claim on one of the package's calls is in folders.stet or store.stet.
 
-For any type of item, any query and any list that's sorted by its keys' bytes:
-- Paging through an unchanged list, forward or backward, comes to an end and yields each entry and each folder exactly once, in order. Each visible item belongs to exactly one row, which is its own entry or a folder that holds it.
-- An entry appears only if it's visible, and a folder only if it holds a visible item. Opening a listed folder never gives an empty page.
-- A visible key such as "a" is an entry, and if "a/b" is visible too, there's also a folder for it.
-- A page has the rows just after its marker, or just before it when paging backward. It has a `previous` or a `next` exactly when there are more rows that way.
-- A page never has more rows than the page size. It has fewer only if the rows run out, or if the next one would take it over the byte limit.
-- A page's names add up to no more than its byte limit, unless it's a single row that's too long by itself.
-- A byte limit only shortens a page, at the end away from its marker, and never empties it. The rows that are left are exactly as they are without it.
-- A folder's count is the number of visible items beneath it, even if it was joined.
-- Joining goes as deep as it can without passing a visible item. So "a/" becomes "a/b/" only if all its visible items are in "a/b/".
+Here an item is *visible* if its key starts with the prefix, and it isn't hidden as deleted. Unless a line says otherwise, it holds for any type of item, any query and any list that's sorted by its keys' bytes. `list` doesn't check that order, so keeping it is up to you. The proofs take an item's `key` and `is_deleted` as given, and suppose that they return.
 
-An Index is proved to give exactly the page that `list` does, and `into_items` to give the same items back. `check_order` and `Index.new` succeed exactly when the keys are sorted, and otherwise report the first one that's out of order. Even on a list that isn't sorted, each call of `list` ends and doesn't panic, though paging through it may never end.
+**Paging through a list**
+- Paging through an unchanged list, forward or backward, comes to an end and yields each entry and each folder exactly once, in order (`page_forward`, `page_backward`, `names_ascend`).
+- A page has the rows just after its marker, or just before it when paging backward (`rules.Listing.are_nearest`).
+- A page has a `previous` or a `next` exactly when there are more rows that way (`rules.Listing.has_right_links`).
+- A page never has more rows than the page size. It has fewer only if the rows run out, or if the next one would take it over the byte limit (`rules.Listing.has_right_size`).
+- Even on a list that isn't sorted, each call of `list` ends and doesn't panic, though paging through it may never end (`folders.list`, and `must not panic` in folders.stet).
 
-For a Store of any type of item, after any changes:
-- Its items are in order, and each page is exactly the one that `list` gives for them. `Store.new` succeeds exactly when the keys are sorted.
-- `put`, `remove` and `remove_prefix` hand back exactly the items that they name, in order, and leave every other item as it was. An item that's put is in its place, and is what a lookup of its key gives.
-- `get`, `size`, `item_at`, `items` and `into_items` give what the table above says.
-- However it changes between pages, paging forward or backward shows no row twice. Once the paging ends, it has shown every row beyond its starting marker that stayed visible throughout. It needn't end if keys keep arriving ahead of it.
-- Its tree is balanced.
+**Rows**
+- An entry appears only if it's visible, and a folder only if it holds a visible item (`no_row_is_a_dead_end`).
+- Each visible item belongs to exactly one row, which is its own entry or a folder that holds it (`one_row_leads_to_each_item`).
+- Opening a listed folder never gives an empty page (`open_folder`).
+- A visible key such as "a" is an entry, and if "a/b" is visible too, there's also a folder for it (`key_is_entry_and_folder`).
+- A folder's count is the number of visible items beneath it, even if it was joined (`count_is_of_what_it_leads_to`).
+- Joining goes as deep as it can without passing a visible item. So "a/" becomes "a/b/" only if all its visible items are in "a/b/" (`rules.Listing.is_end_of_chain`).
 
-Speed isn't proved. Just this much is, for one sample type of item: `index.list` and `store.list` never call `is_deleted`, and nor does `list` when it hides nothing.
+**The byte limit**
+- A page's names add up to no more than its byte limit, unless it's a single row that's too long by itself (`page_fits_its_reply`).
+- A byte limit only shortens a page, at the end away from its marker, and never empties it. The rows that are left are exactly as they are without it (`limit_only_shortens`).
 
-The proofs take an item's `key` and `is_deleted` as given, and suppose that they return. They cover `list` only if you keep the list sorted, which it doesn't check. src/rules.stet defines a right page, proved.stet has the claims about paging, and store.stet those about changes.
+**A list, an Index and a Store agree**
+- An Index gives exactly the page that `list` does, and gives the same items back (`index_gives_the_same_page`, `Index.new`, `Index.into_items`).
+- After any changes, a Store gives exactly the page that `list` does for the items that it holds (`store_gives_the_same_page`).
+- `check_order`, `Index.new` and `Store.new` succeed exactly when the keys are sorted, and otherwise report the first one that's out of order (the claims on those three).
+
+**A Store that changes**
+- Its items are always in order, and its tree is balanced (the type `Store`).
+- `put`, `remove` and `remove_prefix` hand back exactly the items that they name, in order, and leave every other item as it was (the claims on those three).
+- An item that's put is in its place, and is what a lookup of its key gives (`Store.put`, `put_harms_nothing_else`).
+- `get`, `size`, `item_at`, `items` and `into_items` give what the table of a Store's calls says (the claims on those five).
+- However it changes between pages, paging forward or backward shows no row twice. Once the paging ends, it has shown every row beyond its starting marker that stayed visible throughout. It needn't end if keys keep arriving ahead of it (`page_through_changes`).
+
+**Who calls `is_deleted`**
+- For one sample type of item, listing an Index or a Store never calls `is_deleted` (`index_never_asks_what_is_deleted`, `store_never_asks_what_is_deleted`).
+- For the same type, nor does `list` when it hides nothing (`list_asks_only_to_hide`). Nothing else about speed is proved.
 
 ## What's only tested
 - That a listing leaps, and that a huge page size with a small byte limit costs what a few rows do. A proof of its cost would need every `Item` to promise what its `key` costs.

@@ -1,5 +1,14 @@
-// This file is only here for its proofs. It pages through a list as a caller would, and claims what
-// that caller ends up with.
+// This file is only here for its proofs. It has the claims that take more than one call to state,
+// and those that restate a rule from a user's side. What a single call promises is claimed on that
+// call, in folders.stet or store.stet.
+//
+// The sections are in the order of README.md's "What's proved", which names each line's claims:
+// 1. Paging through a list
+// 2. Rows
+// 3. The byte limit
+// 4. A list, an Index and a Store agree
+// 5. A Store that changes
+// 6. Who calls `is_deleted`
 
 import ./folders { Index, Item, Page, Query, Row, no_byte_limit }
 import ./store { Store }
@@ -8,6 +17,10 @@ import ./src/lemmas/order
 import ./src/lemmas/pages
 import ./src/lemmas/walks
 import ./src/rules { Listing }
+
+// 1. Paging through a list
+//
+// These page as a caller would, and claim what that caller ends up with.
 
 // Every row is there, once, in order.
 spec fn is_whole<T: Item>(rows: [Row], listing: Listing<T>) -> Bool {
@@ -77,63 +90,9 @@ pub fn page_backward<T: Item>(items: [T], query: Query) -> List<Row> {
   }
 }
 
-// Pages on from the query's marker, forward or backward, while a Store changes in any way at all.
-// `states` has what it holds at each page. Returns the rows seen, and whether the paging reached
-// its end before the states ran out. `name` is that of any row.
-pub fn page_through_changes<T: Item + Owned>(
-  states: [Store<T>],
-  query: Query,
-  name: [u8],
-) -> (List<Row>, Bool) {
-  from states
-  spec is_owed = is_ahead(name, query.marker, query)
-    and every store in states { has_row(store.contents(), name, query) }
-  claim are_distinct(result.0, query)
-  claim if result.1 and is_owed {
-    any row in result.0 { identity(row, query) == name }
-  }
-
-  var rows = List<Row>(), cursor = query
-  for store in states {
-    // What's been seen is behind the marker, and a row that's owed is either ahead of it or seen.
-    invariant every row in rows { not is_ahead(identity(row, query), cursor.marker, query) }
-    invariant if is_owed {
-      is_ahead(name, cursor.marker, query) or any row in rows { identity(row, query) == name }
-    }
-
-    page = store.list(cursor)
-    proof changes.page_moves_on(page, store.contents(), cursor)
-    proof if is_owed and is_ahead(name, cursor.marker, query) {
-      changes.page_skips_nothing(page, store.contents(), cursor, name)
-    }
-
-    rows.extend(page.rows)
-    onward = if cursor.marker is :first | :after(_) { page.next } else { page.previous }
-    cursor.marker = onward else return (rows, true)
-  }
-
-  (rows, false)
-}
-
-// This also shows that rules.stet leaves nothing about a page open.
-pub proof fn index_gives_the_same_page<T: Item + Owned>(index: Index<T>, query: Query) {
-  claim index.list(query) == folders.list(index.items, query)
-
-  pages.only_one_page(index.list(query), folders.list(index.items, query), index.items, query)
-}
-
-pub proof fn store_gives_the_same_page<T: Item + Owned>(store: Store<T>, query: Query) {
-  claim store.list(query) == folders.list(store.contents(), query)
-
-  pages.only_one_page(
-    store.list(query),
-    folders.list(store.contents(), query),
-    store.contents(),
-    query,
-  )
-}
-
-// The next claims say what a user would notice, in terms of only the keys and the rows, so that a
+// 2. Rows
+//
+// These claims say what a user would notice, in terms of only the keys and the rows, so that a
 // mistake in rules.stet would show.
 
 spec fn is_visible<T: Item>(item: T, listing: Listing<T>) -> Bool {
@@ -185,51 +144,6 @@ pub proof fn names_ascend<T: Item>(rows: [Row], listing: Listing<T>, i: Size, j:
   }
 }
 
-// A folder's count is of what a user would find under its name, even if it was joined.
-pub proof fn count_is_of_what_it_leads_to<T: Item>(listing: Listing<T>, row: Row) {
-  require listing.is_row(row), listing.count_descendants, row.kind is :folder
-  claim row.descendants is some(count)
-    and count
-      == listing.items.count(item => is_visible(item, listing) and leads_to(row, item.key()))
-}
-
-// A reply with room for the limit can hold any page, unless one name is too long for it by itself.
-pub proof fn page_fits_its_reply<T: Item>(items: [T], query: Query) {
-  require rules.is_in_order(items), query.byte_limit != no_byte_limit
-
-  spec rows = folders.list(items, query).rows
-  claim rows.sum(row => row.name.size) <= query.byte_limit
-    or (rows.size == 1 and rows[0].name.size > query.byte_limit)
-}
-
-// A byte limit only takes rows off the end that's away from the marker, and no more than it must.
-pub proof fn limit_only_shortens<T: Item>(items: [T], query: Query) {
-  require rules.is_in_order(items)
-
-  spec unlimited = Query { ..query, byte_limit: no_byte_limit }
-  spec page = folders.list(items, query)
-  spec whole = folders.list(items, unlimited)
-  spec kept = page.rows.size
-  spec lost = whole.rows.size - kept
-  spec is_forward = query.marker is :first | :after(_)
-
-  claim lost >= 0 and page.rows.is_empty() == whole.rows.is_empty()
-  claim page.rows == if is_forward { whole.rows[..kept] } else { whole.rows[lost..] }
-  claim if is_forward { page.previous == whole.previous } else { page.next == whole.next }
-  claim if lost > 0 {
-    next = whole.rows[if is_forward { kept } else { lost - 1 }]
-    page.rows.sum(row => row.name.size) + next.name.size > query.byte_limit
-  }
-
-  listing = rules.listing(items, query)
-  if lost < 0 {
-    pages.shorter_is_full(listing, whole.rows, page.rows, unlimited)
-  }
-
-  if lost > 0 { pages.shorter_is_full(listing, page.rows, whole.rows, query) }
-  pages.shorter_is_part_of_longer(listing, page.rows, whole.rows, query.marker)
-}
-
 // Opening a folder that was listed never gives an empty page.
 pub fn open_folder<T: Item>(items: [T], query: Query, row: Row) -> Page {
   from items
@@ -268,6 +182,77 @@ pub proof fn key_is_entry_and_folder<T: Item>(
   }
 }
 
+// A folder's count is of what a user would find under its name, even if it was joined.
+pub proof fn count_is_of_what_it_leads_to<T: Item>(listing: Listing<T>, row: Row) {
+  require listing.is_row(row), listing.count_descendants, row.kind is :folder
+  claim row.descendants is some(count)
+    and count
+      == listing.items.count(item => is_visible(item, listing) and leads_to(row, item.key()))
+}
+
+// 3. The byte limit
+//
+// These too are worded without rules.stet, and add up the names for themselves.
+
+// A reply with room for the limit can hold any page, unless one name is too long for it by itself.
+pub proof fn page_fits_its_reply<T: Item>(items: [T], query: Query) {
+  require rules.is_in_order(items), query.byte_limit != no_byte_limit
+
+  spec rows = folders.list(items, query).rows
+  claim rows.sum(row => row.name.size) <= query.byte_limit
+    or (rows.size == 1 and rows[0].name.size > query.byte_limit)
+}
+
+// A byte limit only takes rows off the end that's away from the marker, and no more than it must.
+pub proof fn limit_only_shortens<T: Item>(items: [T], query: Query) {
+  require rules.is_in_order(items)
+
+  spec unlimited = Query { ..query, byte_limit: no_byte_limit }
+  spec page = folders.list(items, query)
+  spec whole = folders.list(items, unlimited)
+  spec kept = page.rows.size
+  spec lost = whole.rows.size - kept
+  spec is_forward = query.marker is :first | :after(_)
+
+  claim lost >= 0 and page.rows.is_empty() == whole.rows.is_empty()
+  claim page.rows == if is_forward { whole.rows[..kept] } else { whole.rows[lost..] }
+  claim if is_forward { page.previous == whole.previous } else { page.next == whole.next }
+  claim if lost > 0 {
+    next = whole.rows[if is_forward { kept } else { lost - 1 }]
+    page.rows.sum(row => row.name.size) + next.name.size > query.byte_limit
+  }
+
+  listing = rules.listing(items, query)
+  if lost < 0 {
+    pages.shorter_is_full(listing, whole.rows, page.rows, unlimited)
+  }
+
+  if lost > 0 { pages.shorter_is_full(listing, page.rows, whole.rows, query) }
+  pages.shorter_is_part_of_longer(listing, page.rows, whole.rows, query.marker)
+}
+
+// 4. A list, an Index and a Store agree
+
+// This also shows that rules.stet leaves nothing about a page open.
+pub proof fn index_gives_the_same_page<T: Item + Owned>(index: Index<T>, query: Query) {
+  claim index.list(query) == folders.list(index.items, query)
+
+  pages.only_one_page(index.list(query), folders.list(index.items, query), index.items, query)
+}
+
+pub proof fn store_gives_the_same_page<T: Item + Owned>(store: Store<T>, query: Query) {
+  claim store.list(query) == folders.list(store.contents(), query)
+
+  pages.only_one_page(
+    store.list(query),
+    folders.list(store.contents(), query),
+    store.contents(),
+    query,
+  )
+}
+
+// 5. A Store that changes
+
 // Whatever is put can be looked up, and no item with another key is lost or handed back.
 pub fn put_harms_nothing_else<T: Item + Owned>(edit store: Store<T>, take item: T) -> List<T> {
   spec key = (old item).key()
@@ -279,6 +264,46 @@ pub fn put_harms_nothing_else<T: Item + Owned>(edit store: Store<T>, take item: 
 
   store.put(item)
 }
+
+// Pages on from the query's marker, forward or backward, while a Store changes in any way at all.
+// `states` has what it holds at each page. Returns the rows seen, and whether the paging reached
+// its end before the states ran out. `name` is that of any row.
+pub fn page_through_changes<T: Item + Owned>(
+  states: [Store<T>],
+  query: Query,
+  name: [u8],
+) -> (List<Row>, Bool) {
+  from states
+  spec is_owed = is_ahead(name, query.marker, query)
+    and every store in states { has_row(store.contents(), name, query) }
+  claim are_distinct(result.0, query)
+  claim if result.1 and is_owed {
+    any row in result.0 { identity(row, query) == name }
+  }
+
+  var rows = List<Row>(), cursor = query
+  for store in states {
+    // What's been seen is behind the marker, and a row that's owed is either ahead of it or seen.
+    invariant every row in rows { not is_ahead(identity(row, query), cursor.marker, query) }
+    invariant if is_owed {
+      is_ahead(name, cursor.marker, query) or any row in rows { identity(row, query) == name }
+    }
+
+    page = store.list(cursor)
+    proof changes.page_moves_on(page, store.contents(), cursor)
+    proof if is_owed and is_ahead(name, cursor.marker, query) {
+      changes.page_skips_nothing(page, store.contents(), cursor, name)
+    }
+
+    rows.extend(page.rows)
+    onward = if cursor.marker is :first | :after(_) { page.next } else { page.previous }
+    cursor.marker = onward else return (rows, true)
+  }
+
+  (rows, false)
+}
+
+// 6. Who calls `is_deleted`
 
 // A claim about calls has to name the code that answers them, so the next three use this type.
 pub data Sample { key: List<u8>, deleted: Bool }
