@@ -1,7 +1,10 @@
 # folders
-Lists a flat sorted list of keys as if it were folders, one level and one page at a time. The end of each folder is found by search, so a page takes about as long for a million keys as for a thousand.
+This is a Stet package for programs that keep many flat keys, such as "photos/2026/heron.jpg", and want to let their users browse them as folders. You give it your items, which are keys or records that have one, in sorted order, and it lists one level of them, a page at a time. It leaps over everything inside a folder by searching for its end, so a page takes about as long for a million keys as for a thousand.
 
-Add it to your program with `stet add DIR local/folders`, where DIR is this folder.
+A page is made of *rows*, and each row is an entry or a folder. An *entry* is a key that's directly at the level being listed, as a file is in a directory. A *folder* stands for all the deeper keys that share their next part. So at the top level, the key "a" is an entry, and "a/b" and "a/c/d" together make the folder "a/".
+
+## Listing your first keys
+Add the package to your program with `stet add DIR local/folders`, where DIR is this folder. Then save this as your src/main.stet, and run it with `stet run`. It lists the top level of five keys, three rows to a page.
 
 ```stet example=paging
 import local/folders { Query }
@@ -18,11 +21,21 @@ fn main() {
   }
 }
 ```
-That prints `entry a`, `folder a/`, `folder b/` and `entry z`.
+That prints `entry a`, `folder a/`, `folder b/` and `entry z`. To open the folder "a/", list again with that as the prefix. demo/main.stet is a longer example.
 
 **The keys have to be sorted by their bytes,** as `sort` sorts a list of Texts. That puts "a.txt" before "a/b", which sorting part by part doesn't. `list` can't test this without reading every key. If it's not so, rows may be missed or repeated, and a loop like the one above may never end. Call `check_order` once if you aren't sure.
 
-Items can be Texts, Strs, or your own type with a line for the trait `Item`, which gives its key as bytes. An item counts as live unless that line also defines `is_deleted`:
+## Choosing between `list`, an Index and a Store
+There are three ways to list your items. They take the same queries and give the same pages, so it's easy to switch.
+
+| Use | When | What it costs |
+|-|-|-|
+| `folders.list` | You have a sorted list, and either hide nothing, or have few deleted items and need no counts. | It needs no setup. But while it hides deleted items, it reads past each one, and a count reads the whole folder. |
+| An `Index` | The items seldom change, and you want counts or have many deleted items. | It reads every item once, and takes 8 bytes more for each. To change an item, you build it again. |
+| A `Store` | You put and remove items while users browse them. | It takes about 60 bytes more for each item, and its pages are slower than an Index's. |
+
+## Your own items, and deleted ones
+Items can be Texts, Strs, or your own type with a line for the trait `Item`, which gives its key as bytes. Binary keys need such a type, since a bare `List<u8>` isn't an Item. An item counts as live unless that line also defines `is_deleted`:
 
 ```stet example=deleted
 import local/folders { Item, Query }
@@ -40,14 +53,17 @@ fn main() {
   for row in page.rows { Console.print("{row.kind} {row.name.utf8_lossy()}") }
 }
 ```
-That prints just `entry b`. demo/main.stet is a longer example.
+That prints just `entry b`.
 
 **A field named `is_deleted` isn't enough.** The package only calls the function. If you leave that out, your deleted items are listed and counted, and nothing warns you.
+
+## Queries and pages
+A `Query` says what to list, and which page of it you want.
 
 | A `Query` has | Default | Meaning |
 |-|-|-|
 | `prefix` | empty | Only keys that start with it are listed. To open a folder, pass its name, separator included. |
-| `separator` | `'/'` | The byte that ends each part of a key. |
+| `separator` | `'/'` | The byte that ends each part of a key. It can be any single byte, which rules out "::" and "§". |
 | `page_size` | required | The most rows on a page, from 1 up. `PageSize.of(n)` checks a number from outside. |
 | `marker` | `:first` | Which page: `:first`, `:last`, `:after(name)` or `:before(name)`. |
 | `hide_deleted` | true | Lists as if the deleted items weren't there. |
@@ -61,10 +77,10 @@ With a `byte_limit`, a row takes up the bytes of its whole `name`, with the pref
 
 **A name that's longer than the limit gets a page to itself, which is over the limit.** Otherwise paging could never get past it. If a reply must never be too long, keep the limit at least as large as your longest key, or test the name on a page of one row.
 
-## Counts and deleted items
+## Counting and hiding quickly, with an Index
 `list` needs no setup. But while `hide_deleted` is true, as it is by default, it reads past each deleted item that it meets, and a count reads the whole folder, even if nothing in it is deleted. If you never delete items, set `hide_deleted: false`, and counts leap too. A folder that doesn't fit the byte limit isn't counted, though joining its chain to measure its name may read the deleted items at its ends.
 
-Otherwise, `index = folders.Index.new(items)` checks the order and tallies the deleted items once, at 8 bytes an item. It keeps the items, so they can be Texts but not Strs. `index.list(query)` then gives the same pages, and always leaps. `index.items` reads the items, and `index.into_items()` gives them back. If they change often, use a Store.
+To avoid those reads, use an Index. `index = folders.Index.new(items)` checks the order and tallies the deleted items once, at 8 bytes an item. It keeps the items, so they can be Texts but not Strs. `index.list(query)` then gives the same pages, and always leaps. `index.items` reads the items, and `index.into_items()` gives them back. If they change often, use a Store.
 
 | On a million keys, on one core | Time |
 |-|-:|
@@ -74,7 +90,7 @@ Otherwise, `index = folders.Index.new(items)` checks the order and tallies the d
 | Paging through a million entries, 1,000 at a time | 19 ms forward, 27 ms backward |
 | The same, 10 at a time by a byte limit, with a page size of a million | 40 ms |
 
-## A store that changes
+## Changing items, with a Store
 A `Store` keeps its items in order while you put and remove them. Its pages always leap, as an Index's do, even straight after a change.
 
 ```stet example=store
@@ -105,15 +121,15 @@ That prints `a/ 2`, `b 1`, `removed a/1`, `removed a/2` and `d/ 2`.
 | `Store<T>.empty()`, `Store.new(items)` | Starts empty, or from a sorted list. An unsorted one fails with `OutOfOrder`. |
 | `put(item)` | Puts the item in its place, and returns the items with exactly that key, which it replaces. A deleted item is kept too, and hides its key. |
 | `remove(key)` | Takes out the items with exactly that key, and returns them. |
-| `remove_prefix(prefix)` | Takes out the items whose keys start with it, and returns them. The empty prefix empties the store. |
+| `remove_prefix(prefix)` | Takes out the items whose keys start with it, and returns them. The empty prefix empties the Store. |
 | `get(key)` | Returns the first live item with that key, or else the first deleted one, or else none. |
-| `list(query)` | Returns a page. A row's `position` is among the items held now, so use it before the next change. |
+| `list(query)` | Returns a page. A row's `position` is among all the items held now, deleted ones included, so use it before the next change. |
 | `size()`, `item_at(position)` | Return the number of items, and the one at a position or none. |
-| `items()`, `into_items()` | Return all the items as a sorted list, by copying them or by giving up the store. |
+| `items()`, `into_items()` | Return all the items as a sorted list, by copying them or by giving up the Store. |
 
-Only `list` hides deleted items, and every list that's returned is in order. A page borrows its rows' names from the store, so to delete a folder that you've listed, first make `name = copy row.name`. Like an Index, a Store can hold Texts but not Strs. It stops as a full List would, at 2^48 items, so a program that uses one and bans opt-outs has to allow `prelude.out_of_memory`.
+Only `list` hides deleted items, and every list that's returned is in order. A page borrows its rows' names from the Store, so to delete a folder that you've listed, first make `name = copy row.name`. Like an Index, a Store can hold Texts but not Strs. It stops as a full List would, at 2^48 items, so a program that uses one and bans opt-outs has to allow `prelude.out_of_memory`.
 
-If the store changes between your pages, you see no row twice, and miss none that was visible throughout. A row that comes or goes meanwhile may be seen or not. A joined folder is the same row even if its chain has grown or shrunk.
+If the Store changes between your pages, you see no row twice, and miss none that was visible throughout. A row that comes or goes meanwhile may be seen or not. A joined folder is the same row even if its chain has grown or shrunk.
 
 A Store is a balanced tree, at about 60 bytes an item more than a list, and frees an item's memory as it's taken out. Each row of a page takes a few searches, so an Index is faster for items that don't change.
 
@@ -141,7 +157,7 @@ type FileStore { store: Store<Text> = Store.empty() }
 fn FileStore.put(edit self, key: Str) { @store.put(key) }
 fn FileStore.size(self) -> Size { @store.size() }
 
-// A page borrows from the store, so this returns copies of its names.
+// A page borrows from the Store, so this returns copies of its names.
 fn FileStore.names(self, prefix: Str) -> List<Text> {
   @store.list(Query { prefix, page_size: 100 }).rows.map(row => row.name.utf8_lossy())
 }
@@ -211,14 +227,11 @@ Here an item is *visible* if its key starts with the prefix, and it isn't hidden
 - For the same type, nor does `list` when it hides nothing (`list_asks_only_to_hide`). Nothing else about speed is proved.
 
 ## What's only tested
-- That a listing leaps, and that a huge page size with a small byte limit costs what a few rows do. A proof of its cost would need every `Item` to promise what its `key` costs.
-  - tests/leaps.tests limits a page to less than a tenth of the steps that it takes to pass over one run of 20,000 items. It tries large folders, long runs of entries, repeated keys and deleted items, with each option and kind of marker and with seven prefixes, by `list`, by an Index and by a Store, and a Store's lookups too. It holds pages with a small byte limit to the same number of steps.
-  - test/million.stet times pages, and paging from end to end by rows and by bytes, on a million keys.
-  - src/search.tests counts the searches' reads.
-- That a Store's changes are quick, and that its memory follows its items. test/changes.stet times changes and pages on a million keys, and makes two million puts and removals within 512 KB. test/importers.sh gives the server's example a second for 10,000 puts on a million keys, from several cores at once.
-- That a program which imports the package can be released, even under `must not panic`. test/importers.sh releases the examples above, a program that calls every public function, and one with no Store that bans opt-outs.
-  - test/items.sh releases programs whose items have part of a field as their key, can panic, or hold Stores. One calls every public function with an item for which the package's claims can't be proved, to show that none is needed.
-  - test/claims.sh and test/folder_of_folders.sh release programs that have claims of their own. The first includes the ways round the first three limits above.
-- That a Text's or a Str's key is its bytes, a `Query`'s defaults, and the wording of `OutOfOrder`.
+- **Listings are quick.** Tests count a page's steps to show that it leaps over large folders, repeated keys and deleted items, and that a huge page size with a small byte limit costs what a few rows do. Others time pages on a million keys. A proof of this would need every `Item` to promise what its `key` costs.
+- **A Store's changes and lookups are quick, and its memory follows the items that it holds.** They're timed on a million keys, and two million puts and removals have to stay within 512 KB.
+- **A program that imports the package can be released,** even under `must not panic`. The tests release and run the examples above, programs with many types of item and with claims of their own, and the ways round the first three limits on releasing.
+- **A few small things are as described.** These are that a Text's or a Str's key is its bytes, a `Query`'s defaults, and the wording of `OutOfOrder`.
 
-Pages are also compared with those of a slow, plain version, on generated stores and on every store that can be made of seven awkward keys. So are a Store's answers, after generated changes.
+Pages and a Store's changes are also compared with those of a slow, plain version, on generated items and on every list that can be made of seven awkward keys.
+
+To check all of this, run `stet prove --thorough` and then `stet test --thorough --scripts`. AGENTS.md says where the code and each kind of test are.

@@ -192,7 +192,7 @@ pub proof fn count_is_of_what_it_leads_to<T: Item>(listing: Listing<T>, row: Row
 
 // 3. The byte limit
 //
-// These too are worded without rules.stet, and add up the names for themselves.
+// These too are from a user's side, and add up the names for themselves.
 
 // A reply with room for the limit can hold any page, unless one name is too long for it by itself.
 pub proof fn page_fits_its_reply<T: Item>(items: [T], query: Query) {
