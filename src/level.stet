@@ -111,9 +111,11 @@ fn Level.walk_forward(self, start: Size, query: Query) -> Stretch {
   var buffer = RowBuffer.new(query.byte_limit), end = start
   while buffer.rows.size < query.page_size {
     invariant start <= end <= @end and buffer.rows.size <= query.page_size
+
+    // The buffer's room is what its rows leave of the byte limit.
     invariant buffer.keeps_to(query.byte_limit)
 
-    // The buffer has the rows of the items that have been passed.
+    // Its rows are those of the items that have been passed.
     invariant if starts_at_gap { walks.is_stretch(listing, buffer.rows, start, end) }
 
     first = @view.first_visible(end, @end) else break
